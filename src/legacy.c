@@ -1,0 +1,36 @@
+// Answers the port in legacy.stet by calling the old tools.
+// files: legacy
+// cc: -Ilegacy legacy/bgunpack.c
+#include <stdlib.h>
+#include "bg.h"
+#include "stet.h"
+
+static Text reason_for(enum bg_status status) {
+  switch (status) {
+    case BG_NOT_A_BACKGROUND: return stet_string("it isn't a background file");
+    case BG_BAD_COUNT: return stet_string("its header has a count that's out of range");
+    case BG_BAD_SIZE: return stet_string("its size doesn't match its header");
+    case BG_SLOT_0_TAKEN: return stet_string("a palette has a color in the transparent slot");
+    case BG_BAD_ENTRY: return stet_string("its map names a tile or a palette that it lacks");
+    case BG_OK:
+    case BG_NO_MEMORY: break;
+  }
+  abort();  // Running out of memory is no fault of the input, so it isn't reported as one.
+}
+
+static StetOutcome legacy_unpack(Bytes file, StetOutcome ok(Unpacked result)) {
+  struct bg_header header;
+  uint8_t *pixels;
+  enum bg_status status = bg_unpack(file.data, file.size, &header, &pixels);
+  if (status != BG_OK) return fail_with_BadFile((BadFile){.reason = reason_for(status)});
+
+  Unpacked unpacked = {
+    .columns = header.columns,
+    .rows = header.rows,
+    .tile_count = header.tile_count,
+    .palette_count = header.palette_count,
+    .pixels = stet_bytes(pixels, (size_t)header.columns * header.rows * BG_SIDE * BG_SIDE),
+  };
+  free(pixels);
+  return ok(unpacked);
+}
