@@ -1,0 +1,138 @@
+// A background as its artist drew it, and the text that it's kept in.
+
+import arrays
+import ./handheld { Extent, Pixels, TileNumber, side, transparent }
+
+// Squares are numbered from 0, row by row.
+pub data Drawing {
+  columns: Extent,
+  rows: Extent,
+  pixels: List<u8>,             // These are color numbers, row by row.
+  pins: Map<Size, TileNumber>,  // The keys are squares.
+  top_lines: List<Int>,         // This is the line of the text on which each row of squares begins.
+} where pixels.size == columns * rows * side * side
+
+pub fn Drawing.square_count(self) -> Size { @columns * @rows }
+
+pub fn Drawing.square(self, square: Size) -> Pixels {
+  require square < @square_count()
+
+  left = square % @columns * side
+  top = square / @columns * side
+  arrays.filled_by(at => @pixels[(top + at / side) * (@columns * side) + left + at % side])
+}
+
+// Names a square by its column and row, as a pin does.
+pub fn Drawing.name_of(self, square: Size) -> Text { "{square % @columns},{square / @columns}" }
+
+pub fn Drawing.line_of(self, square: Size) -> Int { @top_lines[square / @columns] }
+
+pub type Mistake =
+  | bad_color(position: Int)
+  | uneven_row(found: Int, expected: Int)
+  | bad_pin
+  | pin_outside
+  | pinned_twice
+  | no_pixels
+  | bad_size(width: Int, height: Int)
+
+pub data BadDrawing { line: Int?, mistake: Mistake }
+
+pub fn Mistake.message(self) -> Text {
+  match self {
+    :bad_color(position) => "item {position} isn't a color number from 0 to 255, or a dot"
+    :uneven_row(found, expected) =>
+      "this row has {found.with_noun("pixel", "pixels")}, but the first has {expected}"
+    :bad_pin => "expected `pin TILE at COLUMN,ROW`, with a tile number from 0 to 1023"
+    :pin_outside => "this pin is outside the drawing"
+    :pinned_twice => "this square is already pinned"
+    :no_pixels => "there are no pixels"
+    :bad_size(width, height) =>
+      "it's {width} by {height} pixels, but each side must be 1 to 65,535 whole squares of 8"
+  }
+}
+
+// A pin as it's written, before the drawing's size is known.
+type Pin { line: Int, tile: TileNumber, column: Int, row: Int }
+
+// Reads what follows the word `pin`, as in "5 at 2,1 3,1".
+fn parse_pins(text: [u8], line: Int) -> List<Pin>? {
+  words = text.words().list()
+  if words.size < 3 or words[1] != "at" { return none }
+  tile = try TileNumber.of(try words[0].parse_digits(10))
+
+  var pins = List<Pin>()
+  for word in words[2..] {
+    (before, after) = word.cut(',')
+    column = try Int.of(try before.parse_digits(10))
+    row = try Int.of(try (try after).parse_digits(10))
+    pins.push(Pin { line, tile, column, row })
+  }
+
+  pins
+}
+
+fn parse_color(word: [u8]) -> u8? {
+  if word == "." { transparent } else { u8.of(try word.parse_digits(10)) }
+}
+
+fn parse_row(text: [u8], line: Int) -> List<u8> {
+  var row = List<u8>()
+  for word in text.words() {
+    color = parse_color(word) else fail BadDrawing { line, mistake: :bad_color(row.size + 1) }
+    row.push(color)
+  }
+
+  row
+}
+
+fn extent_of(pixel_count: Size) -> Extent? {
+  if pixel_count % side == 0 { Extent.of(pixel_count / side) } else { none }
+}
+
+fn place_pins(pins: [Pin], columns: Extent, rows: Extent) -> Map<Size, TileNumber> {
+  var placed = Map<Size, TileNumber>()
+  for pin in pins {
+    if pin.column >= columns or pin.row >= rows {
+      fail BadDrawing { line: pin.line, mistake: :pin_outside }
+    }
+
+    square = pin.row * columns + pin.column
+    if placed.has(square) { fail BadDrawing { line: pin.line, mistake: :pinned_twice } }
+    placed[square] = pin.tile
+  }
+
+  placed
+}
+
+const byte_order_mark = "\u{feff}"
+
+pub fn parse(text: [u8]) -> Drawing {
+  var pixels = List<u8>(), pins = List<Pin>(), top_lines = List<Int>()
+  var width = 0, height = 0, line = 0
+  for written in (text.strip_prefix(byte_order_mark) else text).split('\n') {
+    line += 1
+    content = written.cut('#').0.trim()
+    if content.is_empty() { continue }
+    if content.strip_prefix("pin") is some(rest) {
+      pins.append(parse_pins(rest, line) else fail BadDrawing { line, mistake: :bad_pin })
+      continue
+    }
+
+    row = parse_row(content, line)
+    if height == 0 { width = row.size }
+    if row.size != width {
+      fail BadDrawing { line, mistake: :uneven_row(row.size, width) }
+    }
+
+    if height % side == 0 { top_lines.push(line) }
+    pixels.append(row)
+    height += 1
+  }
+
+  if height == 0 { fail BadDrawing { line: none, mistake: :no_pixels } }
+  (some(columns), some(rows)) = (extent_of(width), extent_of(height))
+    else fail BadDrawing { line: none, mistake: :bad_size(width, height) }
+
+  Drawing { columns, rows, pixels, pins: place_pins(pins, columns, rows), top_lines }
+}
