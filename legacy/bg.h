@@ -25,11 +25,19 @@ enum {
 enum bg_status {
   BG_OK,
   BG_NO_MEMORY,
+
+  /* from bg_unpack */
   BG_NOT_A_BACKGROUND,
   BG_BAD_COUNT,
   BG_BAD_SIZE,
   BG_SLOT_0_TAKEN,
-  BG_BAD_ENTRY
+  BG_BAD_ENTRY,
+
+  /* from bg_pack */
+  BG_TOO_MANY_COLORS,
+  BG_OUT_OF_PALETTES,
+  BG_OUT_OF_TILES,
+  BG_PINS_DIFFER
 };
 
 struct bg_header {
@@ -39,5 +47,18 @@ struct bg_header {
 /* On success, *pixels holds the color numbers row by row, and the caller frees it. */
 enum bg_status bg_unpack(const uint8_t *file, size_t size, struct bg_header *header,
                          uint8_t **pixels);
+
+enum { BG_NOT_PINNED = -1 };
+
+struct bg_drawing {
+  uint16_t columns, rows; /* in squares, and at least 1 */
+  const uint8_t *pixels;  /* color numbers, row by row */
+  const int16_t *pins;    /* for each square, a tile number or BG_NOT_PINNED */
+};
+
+/* palette_limit is from 1 to BG_MAX_PALETTES. On success the caller frees *file. Otherwise *square
+   is the one at which packing stopped, counting row by row. */
+enum bg_status bg_pack(const struct bg_drawing *drawing, int palette_limit, uint8_t **file,
+                       size_t *size, size_t *square);
 
 #endif
