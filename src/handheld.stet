@@ -1,5 +1,7 @@
 // What the handheld can load. FORMAT.md describes it.
 
+import arrays
+
 pub const side = 8  // Squares and tiles are this many pixels wide and high.
 pub const area = side * side
 pub const max_tiles = 1024
@@ -15,3 +17,22 @@ pub type Extent = Int where 1 <= it <= 0xffff
 
 // A square's color numbers, row by row.
 pub type Pixels = [u8; area]
+
+pub type Slot = u8 where it <= colors_per_palette
+
+// A tile's slots, row by row.
+pub type Tile = [Slot; area]
+
+// The color in each slot. An unused slot is transparent too.
+pub type Palette = [u8; colors_per_palette + 1] where it[0] == transparent
+
+// A flip mirrors a pixel's column, its row or both, by inverting those bits of its position. The
+// cases are in the order of their numbers in the file.
+pub table Flip | mask: Int {
+  as_is        | 0b000_000
+  left_right   | 0b000_111
+  top_bottom   | 0b111_000
+  both_ways    | 0b111_111
+}
+
+pub fn flipped(tile: Tile, flip: Flip) -> Tile { arrays.filled_by(at => tile[at ^ flip.mask]) }
