@@ -1,0 +1,86 @@
+// Decides which colors share a palette. Which slot each one gets is decided later.
+
+import ./handheld { PaletteCount, colors_per_palette }
+
+// Colors that have to be in one palette, with no repeats. A square's own are its *need*.
+pub type Colors = List<u8> where it.size <= colors_per_palette
+
+pub fn holds(group: [u8], need: [u8]) -> Bool { need.all(color => group.has(color)) }
+
+// Returns none if the two together are too many for a palette.
+pub fn union(first: Colors, second: Colors) -> Colors? {
+  Colors.of(first + second.filter(color => not first.has(color)))
+}
+
+// Returns as few groups as will hold all the needs. If that's more than `limit`, earlier needs win,
+// and one is left out only if there's no way to hold it along with the earlier ones that were kept.
+pub fn choose(needs: [Colors], limit: PaletteCount) -> List<Colors> {
+  var groups: List<Colors> = [[]], kept = List<Colors>()
+  for need in needs {
+    if not groups.any(group => holds(group, need)) {
+      if search(without_subsets(kept + [need]), groups.size) is some(regrouped) {
+        groups = regrouped
+      } else if groups.size < limit {
+        groups.push(need)
+      } else {
+        continue
+      }
+    }
+
+    kept.push(need)
+  }
+
+  groups
+}
+
+fn without_subsets(needs: [Colors]) -> List<Colors> {
+  needs.filter(need => not needs.any(other => other.size > need.size and holds(other, need)))
+}
+
+// Finds at most `room` groups that hold all the needs, if there are any. No need is part of
+// another.
+fn search(needs: [Colors], room: Size) -> List<Colors>? {
+  largest = needs.max_by(need => need.size) else return []
+  if room == 0 or fewest_slots(needs) > room * colors_per_palette { return none }
+
+  for group in groups_around(largest, needs) {
+    rest = needs.filter(need => not holds(group, need))
+    if search(rest, room - 1) is some(others) { return [group] + others }
+  }
+
+  none
+}
+
+// No grouping takes fewer slots than this, since a color meets at most two others in each palette.
+fn fewest_slots(needs: [Colors]) -> Int {
+  var met = Map<u8, List<u8>>()
+  for need in needs {
+    for color in need {
+      edit others = met.get_or_insert(color, [])
+      for other in need {
+        if other != color { others.push_unique(other) }
+      }
+    }
+  }
+
+  met.map((_, others) => max(others.size.ceil_div(colors_per_palette - 1), 1)).sum()
+}
+
+// The groups that are worth trying for the largest need.
+fn groups_around(largest: Colors, needs: [Colors]) -> List<Colors> {
+  // A need of one color has that color to itself, so any such need fills a slot as well as another.
+  var filled = copy largest
+  for need in needs {
+    if need.size == 1 and union(filled, need) is some(grown) { filled = grown }
+  }
+
+  var groups = List<Colors>()
+  for need in needs {
+    if need.size > 1 and union(largest, need) is some(grown) and grown.size > largest.size {
+      groups.push_unique(grown)
+    }
+  }
+
+  if groups.is_empty() or filled.size > largest.size { groups.push(filled) }
+  groups
+}
