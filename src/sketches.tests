@@ -7,6 +7,14 @@ import ./handheld { Pixels }
 // A square that begins with these colors, and is otherwise transparent.
 pub fn marks(colors: [u8]) -> Pixels { arrays.filled_by(at => colors.get(at) else 0) }
 
+pub fn mirrored(pixels: Pixels) -> Pixels {
+  arrays.filled_by(at => pixels[at / 8 * 8 + 7 - at % 8])
+}
+
+pub fn upside_down(pixels: Pixels) -> Pixels {
+  arrays.filled_by(at => pixels[(7 - at / 8) * 8 + at % 8])
+}
+
 // A different shape for each number below 65,536, in color 1. None is a flip of another, since only
 // the top left corner is filled.
 pub fn numbered_shape(number: Int) -> Pixels {

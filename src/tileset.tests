@@ -1,0 +1,42 @@
+import ./legacy { Legacy }
+import ./sketches { drawing_of, marks, mirrored, numbered_shape, upside_down }
+
+// Assembles squares that all use one palette, and checks the result with the old unpacker.
+fn assembled(squares: [Pixels], pins: [(Int, Int)] = []) -> Background {
+  drawing = drawing_of(squares, pins)
+  plan = Plan { palettes: [[0, 1, 2, 3]], choices: List.filled(squares.size, 0) }
+  background = assemble(drawing, plan)
+  expect Legacy.unpack(background.encode()).pixels == drawing.pixels
+  background
+}
+
+fn Background.numbers(self) -> List<Int> { @map.map(placement => placement.tile) }
+
+test "a square and its three flips share a tile" (tile: Tile) {
+  square = marks(tile.map(slot => u8(slot)))
+  flips = [square, mirrored(square), upside_down(square), mirrored(upside_down(square))]
+  expect assembled(flips).tile_count() == 1
+}
+
+test "a pinned tile isn't shared with a square like it, or with another pin" {
+  flag = marks([1, 2])
+  background = assembled([flag, flag, flag, mirrored(flag), flag], [(0, 3), (1, 0), (4, 3)])
+  expect background.numbers() == [3, 0, 1, 1, 3]
+  expect background.map[0].flip == :as_is and background.tile_count() == 4
+}
+
+test "every tile number can be used" {
+  background = assembled(List.filled_by(1024, numbered_shape), [(0, 1023)])
+  expect background.numbers()[..3] == [1023, 0, 1] and background.tile_count() == 1024
+}
+
+test "when tiles run out, the squares with the least used ones are blamed" {
+  // The last two shapes are each used twice, so the two before them lose.
+  squares = List.filled_by(1026, numbered_shape) + [numbered_shape(1025), numbered_shape(1024)]
+  expect assembled(squares) fails OutOfTiles { squares: [1022, 1023], excess: 2 }
+}
+
+test "a pin takes up a number, and is never blamed" {
+  squares = List.filled_by(1024, numbered_shape) + [numbered_shape(0)]
+  expect assembled(squares, [(1024, 9)]) fails OutOfTiles { squares: [1023], excess: 1 }
+}
