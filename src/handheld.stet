@@ -18,6 +18,16 @@ pub type Extent = Int where 1 <= it <= 0xffff
 // A square's color numbers, row by row.
 pub type Pixels = [u8; area]
 
+// Lists a square's colors in the order that they first appear, leaving out transparency.
+pub fn colors_in(pixels: Pixels) -> List<u8> {
+  var colors = List<u8>()
+  for color in pixels {
+    if color != transparent { colors.push_unique(color) }
+  }
+
+  colors
+}
+
 pub type Slot = u8 where it <= colors_per_palette
 
 // A tile's slots, row by row.
@@ -25,6 +35,15 @@ pub type Tile = [Slot; area]
 
 // The color in each slot. An unused slot is transparent too.
 pub type Palette = [u8; colors_per_palette + 1] where it[0] == transparent
+
+// Puts the colors in the slots after the transparent one.
+pub fn palette_of(colors: [u8]) -> Palette {
+  require colors.size <= colors_per_palette
+
+  var palette: Palette = [transparent; colors_per_palette + 1]
+  for at, color in colors { palette[at + 1] = color }
+  palette
+}
 
 // A flip mirrors a pixel's column, its row or both, by inverting those bits of its position. The
 // cases are in the order of their numbers in the file.

@@ -41,3 +41,45 @@ pub fn text_of(squares: [Pixels], pins: [(Int, Int)] = []) -> Text {
 pub fn drawing_of(squares: [Pixels], pins: [(Int, Int)] = []) -> Drawing {
   drawing.parse(text_of(squares, pins))
 }
+
+// Generated squares have few shapes and colors, so that they often match after a flip or a change
+// of colors. The last two shapes are flips of themselves, apart from their colors.
+pub type Shape = solid | corner | hook | stripes | ends
+pub type Ink = u8 where it <= 6
+pub type FewPins = Int where 0 <= it <= 3
+
+pub data Sketch { shape: Shape, inks: [Ink; 3], is_mirrored: Bool, is_upside_down: Bool }
+
+pub fn Sketch.pixels(self) -> Pixels {
+  a: u8 = @inks[0]
+  b: u8 = @inks[1]
+  c: u8 = @inks[2]
+  var pixels: Pixels = match @shape {
+    :solid => [a; 64]
+    :corner => marks([a, a, b])
+    :hook => marks([a, b, b, c])
+    :stripes => arrays.filled_by(at => if at < 32 { a } else { b })
+    :ends => marks([a, 0, 0, b, b, 0, 0, c])
+  }
+
+  if @is_mirrored { pixels = mirrored(pixels) }
+  if @is_upside_down { pixels = upside_down(pixels) }
+  pixels
+}
+
+pub type Sketches = List<(Sketch, FewPins?)> where it.size > 0
+
+// A square whose pin has been used before is drawn like the earlier one, as pins require.
+pub fn drawing_from(sketches: Sketches) -> Drawing {
+  var squares = List<Pixels>(), pins = List<(Int, Int)>(), pinned = Map<Int, Pixels>()
+  for square, (sketch, pin) in sketches {
+    if pin is some(tile) {
+      pins.push((square, tile))
+      squares.push(pinned.get_or_insert(tile, sketch.pixels()))
+    } else {
+      squares.push(sketch.pixels())
+    }
+  }
+
+  drawing_of(squares, pins)
+}

@@ -8,8 +8,8 @@ import ./handheld { Flip, Palette, Pixels, Slot, Tile, TileNumber, flipped, max_
 // The palettes, and the one that each square is drawn through.
 pub data Plan { palettes: List<Palette>, choices: List<PaletteNumber> }
 
-// `squares` are the ones to give up so that the rest fit. `excess` counts tiles.
-pub data OutOfTiles { squares: List<Size>, excess: Int }
+// `squares` are the ones to give up so that the rest fit.
+pub data OutOfTiles { squares: List<Size> }
 
 // A square as a tile that has no number yet.
 data Cut { tile: Tile, flip: Flip }
@@ -55,7 +55,7 @@ fn out_of_tiles(cuts: [Cut], pins: Map<Size, TileNumber>, room: Size) -> OutOfTi
   }
 
   by_use = users.values().sorted_by(squares => -squares.size)
-  OutOfTiles { squares: by_use[room..].flatten().sorted(), excess: by_use.size - room }
+  OutOfTiles { squares: by_use[room..].flatten().sorted() }
 }
 
 // Returns each square's tile number.

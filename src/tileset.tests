@@ -33,10 +33,10 @@ test "every tile number can be used" {
 test "when tiles run out, the squares with the least used ones are blamed" {
   // The last two shapes are each used twice, so the two before them lose.
   squares = List.filled_by(1026, numbered_shape) + [numbered_shape(1025), numbered_shape(1024)]
-  expect assembled(squares) fails OutOfTiles { squares: [1022, 1023], excess: 2 }
+  expect assembled(squares) fails OutOfTiles { squares: [1022, 1023] }
 }
 
 test "a pin takes up a number, and is never blamed" {
   squares = List.filled_by(1024, numbered_shape) + [numbered_shape(0)]
-  expect assembled(squares, [(1024, 9)]) fails OutOfTiles { squares: [1023], excess: 1 }
+  expect assembled(squares, [(1024, 9)]) fails OutOfTiles { squares: [1023] }
 }

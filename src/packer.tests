@@ -1,0 +1,55 @@
+import ./legacy { Legacy }
+import ./sketches { Sketches, drawing_from, drawing_of, marks, numbered_shape }
+
+test "a packed file keeps the spec's rules" (sketches: Sketches, limit: PaletteCount) {
+  drawing = drawing_from(sketches)
+  file = pack(drawing, limit).encode() catch DoesNotFit(_) {
+    expect legacy.pack(drawing, limit) fails legacy.GaveUp { .. }
+    return
+  }
+
+  // The old unpacker refuses a file that has a color in a transparent slot.
+  unpacked = Legacy.unpack(file)
+  expect unpacked.pixels == drawing.pixels
+  expect unpacked.palette_count <= limit
+
+  map = file.last_items(2 * sketches.size)
+  for square, (_, pin) in sketches {
+    number = Int(map[2 * square]) + 256 * Int(map[2 * square + 1] % 4)
+    if pin is some(tile) {
+      expect number == tile
+    } else {
+      expect not sketches.any(((_, other)) => other == number)
+    }
+  }
+}
+
+test "it fits colors that the old packer can't" {
+  drawing = drawing_of([marks([1]), marks([2]), marks([1, 3, 4]), marks([2, 5, 6])])
+  expect legacy.pack(drawing, 2) fails legacy.GaveUp { square: 3, .. }
+  expect Legacy.unpack(pack(drawing, 2).encode()).pixels == drawing.pixels
+}
+
+test "a drawing with no colors has one tile and one palette" {
+  background = pack(drawing_of([marks([]), marks([])]), 8)
+  expect background.tile_count() == 1 and background.palettes == [[0, 0, 0, 0]]
+}
+
+test "every misfit is reported, and the rarer colors are the ones to lose" {
+  common = marks([5, 6, 7])
+  squares = [marks([9, 8]), common, marks([4, 3, 2, 1]), common, marks([5]), marks([8, 9]), common]
+  expect pack(drawing_of(squares, [(4, 2), (1, 2)]), 1) fails DoesNotFit {
+    misfits: [
+      Misfit { square: 0, reason: :no_palette([8, 9]) },
+      Misfit { square: 2, reason: :too_many_colors([1, 2, 3, 4]) },
+      Misfit { square: 4, reason: :unlike_pinned(1, 2) },
+      Misfit { square: 5, reason: :no_palette([8, 9]) },
+    ],
+  }
+}
+
+test "a square is reported if there's no tile left for it" {
+  expect pack(drawing_of(List.filled_by(1025, numbered_shape)), 8) fails DoesNotFit {
+    misfits: [Misfit { square: 1024, reason: :no_tile }],
+  }
+}
