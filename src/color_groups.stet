@@ -9,7 +9,9 @@ pub fn holds(group: [u8], need: [u8]) -> Bool { need.all(color => group.has(colo
 
 // Returns none if the two together are too many for a palette.
 pub fn union(first: Colors, second: Colors) -> Colors? {
-  Colors.of(first + second.filter(color => not first.has(color)))
+  var both = first.list()
+  for color in second { both.push_unique(color) }
+  Colors.of(both)
 }
 
 // Returns as few groups as will hold all the needs. If that's more than `limit`, earlier needs win,
@@ -18,7 +20,7 @@ pub fn choose(needs: [Colors], limit: PaletteCount) -> List<Colors> {
   var groups: List<Colors> = [[]], kept = List<Colors>()
   for need in needs {
     if not groups.any(group => holds(group, need)) {
-      if search(without_subsets(kept + [need]), groups.size) is some(regrouped) {
+      if search(without_subsets(copy kept + [need]), groups.size) is some(regrouped) {
         groups = regrouped
       } else if groups.size < limit {
         groups.push(need)

@@ -12,6 +12,10 @@ pub data Unpacked {
   pixels: List<u8>,  // These are color numbers, row by row.
 }
 
+pub fn Unpacked.matches(self, drawing: Drawing) -> Bool {
+  @columns == drawing.columns and @rows == drawing.rows and @pixels == drawing.pixels
+}
+
 // Why the old unpacker refused a file.
 pub data BadFile { reason: Text }
 

@@ -1,0 +1,54 @@
+// The words in which results are shown to the artist.
+
+import ./background { Background }
+import ./drawing { BadDrawing, Drawing }
+import ./handheld { colors_per_palette, max_tiles, transparent }
+import ./packer { Misfit }
+
+fn color_list(colors: [u8]) -> Text {
+  colors.map(color => if color == transparent { "." } else { "{color}" }).join(" ")
+}
+
+// A mistake or a misfit begins with FILE:LINE, so that an editor can go to it.
+pub fn mistake(file_name: Str, bad: BadDrawing) -> Text {
+  place = if bad.line is some(line) { "{file_name}:{line}" } else { "{file_name}" }
+  "{place}: {bad.mistake.message()}"
+}
+
+fn misfit_line(file_name: Str, drawing: Drawing, misfit: Misfit) -> Text {
+  problem = match misfit.reason {
+    :too_many_colors(colors) =>
+      "has {colors.size} colors ({color_list(colors)}), but a palette holds {colors_per_palette}"
+    :no_palette(colors) => "has colors ({color_list(colors)}) that no palette has room for"
+    :unlike_pinned(first, tile) =>
+      "isn't like square {drawing.name_of(first)}, but both are pinned to tile {tile}"
+    :no_tile => "needs a tile, but all {max_tiles.with_commas()} are taken"
+  }
+
+  "{file_name}:{drawing.line_of(misfit.square)}: square {drawing.name_of(misfit.square)} {problem}"
+}
+
+pub fn misfits(file_name: Str, drawing: Drawing, found: [Misfit]) -> Text {
+  var lines = found.map(misfit => misfit_line(file_name, drawing, misfit))
+  squares = Set.of(found.map(misfit => misfit.square))
+  lines.push("{file_name}: {squares.size.with_noun("square doesn't", "squares don't")} fit")
+  lines.join("\n")
+}
+
+// An animation's frames have to use the same slots as the pinned tile, so this shows its palette.
+pub fn summary(drawing: Drawing, background: Background, file_size: Size) -> Text {
+  squares = drawing.square_count().with_noun("square", "squares")
+  tiles = background.tile_count().with_noun("tile", "tiles")
+  palettes = background.palettes.size.with_noun("palette", "palettes")
+  var text = "{squares} in {tiles} and {palettes}, {file_size.with_commas()} bytes\n"
+  for number, palette in background.palettes {
+    text.add("palette {number}: {color_list(palette)}\n")
+  }
+
+  pinned = Set.of(drawing.pins.map((square, tile) => (tile, background.map[square].palette)))
+  for (tile, palette) in pinned.keys().sorted() {
+    text.add("tile {tile} is pinned, with palette {palette}\n")
+  }
+
+  text
+}
