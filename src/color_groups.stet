@@ -8,7 +8,7 @@ pub type Colors = List<u8> where it.size <= colors_per_palette
 pub fn holds(group: [u8], need: [u8]) -> Bool { need.all(color => group.has(color)) }
 
 // Returns none if the two together are too many for a palette.
-pub fn union(first: Colors, second: Colors) -> Colors? {
+pub fn union(first: [u8], second: [u8]) -> Colors? {
   var both = first.list()
   for color in second { both.push_unique(color) }
   Colors.of(both)

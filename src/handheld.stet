@@ -45,6 +45,12 @@ pub fn palette_of(colors: [u8]) -> Palette {
   palette
 }
 
+pub fn tile_of(pixels: Pixels, palette: Palette) -> Tile {
+  arrays.filled_by(at => {
+    Slot(palette.find(pixels[at]) else panic("a square's palette holds all of its colors"))
+  })
+}
+
 // A flip mirrors a pixel's column, its row or both, by inverting those bits of its position. The
 // cases are in the order of their numbers in the file.
 pub table Flip | mask: Int {

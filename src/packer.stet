@@ -1,10 +1,11 @@
 // Packs a drawing, or says which of its squares don't fit.
 
-import ./background { Background, PaletteNumber }
+import ./background { Background }
 import ./color_groups { Colors, holds }
 import ./drawing { Drawing }
 import ./handheld { PaletteCount, TileNumber, colors_per_palette }
-import ./tileset { Plan }
+import ./recolor
+import ./tileset
 
 pub type Reason =
   | too_many_colors(List<u8>)
@@ -53,15 +54,6 @@ fn color_misfits(colors: [List<u8>], groups: [Colors]) -> List<Misfit> {
   misfits
 }
 
-fn plan_for(colors: [List<u8>], groups: [Colors]) -> Plan {
-  palettes = groups.map(group => handheld.palette_of(group))
-  choices = colors.map(own => {
-    PaletteNumber(palettes.find_where(palette => holds(palette, own)) else panic("no misfits"))
-  })
-
-  Plan { palettes, choices }
-}
-
 // Tiles depend on palettes, so they're only counted once every square has one.
 pub fn pack(drawing: Drawing, limit: PaletteCount) -> Background {
   colors = List.filled_by(drawing.square_count(), square => {
@@ -74,7 +66,7 @@ pub fn pack(drawing: Drawing, limit: PaletteCount) -> Background {
     fail DoesNotFit { misfits: misfits.sorted_by(misfit => misfit.square) }
   }
 
-  tileset.assemble(drawing, plan_for(colors, groups)) catch e {
+  tileset.assemble(drawing, recolor.plan(drawing, groups)) catch e {
     fail DoesNotFit { misfits: e.squares.map(square => Misfit { square, reason: :no_tile }) }
   }
 }

@@ -1,9 +1,8 @@
 // Turns squares into numbered tiles, once each square's palette has been chosen.
 
-import arrays
 import ./background { Background, PaletteNumber, Placement }
 import ./drawing { Drawing }
-import ./handheld { Flip, Palette, Pixels, Slot, Tile, TileNumber, flipped, max_tiles }
+import ./handheld { Flip, Palette, Tile, TileNumber, flipped, max_tiles, tile_of }
 
 // The palettes, and the one that each square is drawn through.
 pub data Plan { palettes: List<Palette>, choices: List<PaletteNumber> }
@@ -13,12 +12,6 @@ pub data OutOfTiles { squares: List<Size> }
 
 // A square as a tile that has no number yet.
 data Cut { tile: Tile, flip: Flip }
-
-fn tile_of(pixels: Pixels, palette: Palette) -> Tile {
-  arrays.filled_by(at => {
-    Slot(palette.find(pixels[at]) else panic("a square's palette holds all of its colors"))
-  })
-}
 
 // Tiles that are flips of each other all come out as the same one, the least of the four.
 fn shareable(tile: Tile) -> Cut {

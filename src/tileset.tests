@@ -1,3 +1,4 @@
+import ./handheld { Pixels }
 import ./legacy { Legacy }
 import ./sketches { drawing_of, marks, mirrored, numbered_shape, upside_down }
 

@@ -1,0 +1,31 @@
+import ./sketches { Sketch, drawing_of, marks, mirrored, upside_down }
+import ./handheld { Pixels }
+
+// The model tries every palette for every square, and counts the tiles that differ under any flip.
+fn fewest_tiles(squares: [Pixels], palettes: [Palette], tiles: [Pixels] = []) -> Int? {
+  square = squares.first() else return tiles.size
+  palettes
+    .filter_map(palette => {
+      var slots = List<u8>()
+      for color in square { slots.push(u8(try palette.find(color))) }
+      tile = marks(slots)
+      flips = [tile, mirrored(tile), upside_down(tile), mirrored(upside_down(tile))]
+      is_known = flips.any(flip => tiles.has(flip))
+      fewest_tiles(squares[1..], palettes, if is_known { tiles.list() } else { tiles + [tile] })
+    })
+    .min()
+}
+
+type FewSketches = List<Sketch> where 1 <= it.size <= 6
+
+test "with the palettes that it has, no choices take fewer tiles" (sketches: FewSketches) {
+  squares = sketches.map(sketch => sketch.pixels())
+  drawing = drawing_of(squares)
+  chosen = plan(drawing, color_groups.choose(squares.map(square => colors_in(square)), 8))
+  expect tileset.assemble(drawing, chosen).tile_count() == fewest_tiles(squares, chosen.palettes)
+}
+
+test "a square passes over its first palette to share a tile" {
+  drawing = drawing_of([marks([2, 3, 3]), marks([4, 5, 5])])
+  expect plan(drawing, [[1, 2, 3], [2, 3, 6], [4, 5, 7]]).choices == [1, 2]
+}
