@@ -66,7 +66,7 @@ pub fn pack(drawing: Drawing, limit: PaletteCount) -> Background {
     fail DoesNotFit { misfits: misfits.sorted_by(misfit => misfit.square) }
   }
 
-  tileset.assemble(drawing, recolor.plan(drawing, groups)) catch e {
+  tileset.assemble(drawing, recolor.plan(drawing, groups, limit)) catch e {
     fail DoesNotFit { misfits: e.squares.map(square => Misfit { square, reason: :no_tile }) }
   }
 }

@@ -1,5 +1,6 @@
+import ./handheld { Pixels }
 import ./legacy { Legacy }
-import ./sketches { Sketches, drawing_from, drawing_of, marks, numbered_shape }
+import ./sketches { Sketches, drawing_from, drawing_of, marks, mirrored, numbered_shape }
 
 test "a packed file keeps the spec's rules" (sketches: Sketches, limit: PaletteCount) {
   drawing = drawing_from(sketches)
@@ -22,6 +23,37 @@ test "a packed file keeps the spec's rules" (sketches: Sketches, limit: PaletteC
       expect not sketches.any(((_, other)) => other == number)
     }
   }
+}
+
+test "it never takes more tiles than the old packer" (sketches: Sketches, limit: PaletteCount) {
+  drawing = drawing_from(sketches)
+  old_file = legacy.pack(drawing, limit) catch legacy.GaveUp(_) { return }
+  expect pack(drawing, limit).tile_count() <= Legacy.unpack(old_file).tile_count
+}
+
+// Returns how many tiles and palettes these squares take.
+fn counts(squares: [Pixels], limit: PaletteCount = 8) -> (Int, Int) {
+  drawing = drawing_of(squares)
+  background = pack(drawing, limit)
+  expect Legacy.unpack(background.encode()).matches(drawing)
+  (background.tile_count(), background.palettes.size)
+}
+
+test "one shape in eight sets of colors takes one tile, whatever their order" {
+  orders: List<[u8; 3]> = [[1, 2, 3], [3, 2, 1], [2, 1, 3], [2, 3, 1]]
+  squares = List.filled_by(8, at => marks(orders[at / 2].map(color => color + u8(10 * at))))
+  expect counts(squares) == (1, 8)
+}
+
+test "a spare palette is spent on saving a tile, and on nothing else" {
+  swapped = [marks([1, 2, 2]), mirrored(marks([2, 1, 1]))]
+  expect counts(swapped) == (1, 2)
+  expect counts(swapped, limit: 1) == (2, 1)
+  expect counts([marks([1, 2, 2]), marks([2, 1])]) == (2, 1)
+}
+
+test "a flip that swaps two colors needs no second palette" {
+  expect counts([marks([1, 0, 0, 0, 0, 0, 0, 2]), marks([2, 0, 0, 0, 0, 0, 0, 1])]) == (1, 1)
 }
 
 test "it fits colors that the old packer can't" {

@@ -1,10 +1,11 @@
-// Chooses each square's palette so that recolored squares share tiles.
+// Chooses the palettes, and each square's, so that recolored squares share tiles.
 
 import ./background { PaletteNumber }
 import ./color_groups { Colors, holds }
 import ./drawing { Drawing }
-import ./handheld { Palette, Tile, colors_in, palette_of }
+import ./handheld { Palette, PaletteCount, Tile, colors_in }
 import ./shapes { Coloring, arrangements_in, arrangements_in_any, fewest_arrangements }
+import ./slot_search { Demand }
 import ./tileset { Plan }
 
 // The squares that aren't pinned, by their shape and then by their coloring.
@@ -45,8 +46,22 @@ fn choose_palettes(drawing: Drawing, survey: Survey, palettes: [Palette]) -> Lis
   choices
 }
 
+fn demand_of(drawing: Drawing, survey: Survey) -> Demand {
+  var needs = Set<Colors>()
+  for square in 0..drawing.square_count() { needs.add(colors_in(drawing.square(square))) }
+
+  var places = Map<Coloring, Size>(), families = Map<List<Size>, Int>()
+  for _, colorings in survey {
+    family = colorings.map((coloring, _) => Size(places.get_or_insert(coloring, places.size)))
+    families.increment(family.sorted())
+  }
+
+  Demand { needs: needs.keys(), colorings: places.keys(), families }
+}
+
 // Some group has to hold each square's colors.
-pub fn plan(drawing: Drawing, groups: [Colors]) -> Plan {
-  palettes = groups.map(group => palette_of(group))
-  Plan { palettes, choices: choose_palettes(drawing, survey_of(drawing), palettes) }
+pub fn plan(drawing: Drawing, groups: [Colors], limit: PaletteCount) -> Plan {
+  survey = survey_of(drawing)
+  palettes = slot_search.arrange(demand_of(drawing, survey), groups, limit)
+  Plan { palettes, choices: choose_palettes(drawing, survey, palettes) }
 }

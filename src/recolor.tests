@@ -21,11 +21,12 @@ type FewSketches = List<Sketch> where 1 <= it.size <= 6
 test "with the palettes that it has, no choices take fewer tiles" (sketches: FewSketches) {
   squares = sketches.map(sketch => sketch.pixels())
   drawing = drawing_of(squares)
-  chosen = plan(drawing, color_groups.choose(squares.map(square => colors_in(square)), 8))
+  chosen = plan(drawing, color_groups.choose(squares.map(square => colors_in(square)), 8), 8)
   expect tileset.assemble(drawing, chosen).tile_count() == fewest_tiles(squares, chosen.palettes)
 }
 
 test "a square passes over its first palette to share a tile" {
   drawing = drawing_of([marks([2, 3, 3]), marks([4, 5, 5])])
-  expect plan(drawing, [[1, 2, 3], [2, 3, 6], [4, 5, 7]]).choices == [1, 2]
+  palettes: List<Palette> = [[0, 1, 2, 3], [0, 2, 3, 6], [0, 4, 5, 7]]
+  expect choose_palettes(drawing, survey_of(drawing), palettes) == [1, 2]
 }

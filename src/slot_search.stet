@@ -1,0 +1,124 @@
+// Arranges the palettes so that as many squares as it can find share tiles. It changes one palette
+// at a time for as long as that helps, so its answer is good, but not always the best.
+
+import ./color_groups { Colors, holds, union }
+import ./handheld { Palette, PaletteCount, palette_of, transparent }
+import ./shapes { Coloring, arrangement_count, arrangements_in_any, fewest_arrangements }
+
+// What the palettes have to do.
+pub data Demand {
+  needs: List<Colors>,  // These are every square's colors, in the order that they're first drawn.
+  colorings: List<Coloring>,
+  // A family is the colorings of one shape, as places in that list. Its value is how many shapes
+  // have it.
+  families: Map<List<Size>, Int>,
+}
+
+// Lower is better, and the first field matters most. A straggler is a coloring that can't use its
+// shape's most popular tile. Counting those rewards a change that only saves a tile after another.
+data Score { tiles: Int, stragglers: Int }
+
+Score is Ordered
+
+fn Demand.score(self, palettes: [Palette]) -> Score {
+  by_coloring = @colorings.map(coloring => arrangements_in_any(palettes, coloring))
+  var score = Score { tiles: 0, stragglers: 0 }
+  for family, shape_count in @families {
+    usable = family.map(coloring => by_coloring[coloring])
+    var most = 0
+    for bit in 0..arrangement_count { most = max(most, usable.count(own => (own >> bit) & 1 == 1)) }
+    score.tiles += shape_count * fewest_arrangements(usable).count_ones()
+    score.stragglers += shape_count * (usable.size - most)
+  }
+
+  score
+}
+
+// The needs that only the palette at this place holds.
+fn Demand.relying_on(self, palettes: [Palette], place: Size) -> List<Colors> {
+  @needs.filter(need => {
+    holds(palettes[place], need) and palettes.count(palette => holds(palette, need)) == 1
+  })
+}
+
+const slot_orders = [[1, 2, 3], [1, 3, 2], [2, 1, 3], [2, 3, 1], [3, 1, 2], [3, 2, 1]]
+
+// What could take a palette's place: its colors, or just those that it has to keep, in any order
+// and with any need added that fits.
+fn Demand.replacements(self, palettes: [Palette], place: Size) -> Set<Palette> {
+  required = Set.of(@relying_on(palettes, place).flatten()).keys()
+  present = palettes[place].filter(color => color != transparent)
+
+  var found = Set<Palette>()
+  for base in [present, required] {
+    for need in @needs {
+      colors = palette_of(union(base, need) else base)
+      for order in slot_orders {
+        found.add([transparent, colors[order[0]], colors[order[1]], colors[order[2]]])
+      }
+    }
+  }
+
+  found
+}
+
+fn Demand.improve(self, edit palettes: List<Palette>) {
+  var best = @score(palettes)
+  loop {
+    before = best
+    for place in 0..palettes.size {
+      var winner = palettes[place]
+      for replacement in @replacements(palettes, place) {
+        palettes[place] = replacement
+        score = @score(palettes)
+        if score < best {
+          best = score
+          winner = replacement
+        }
+      }
+
+      palettes[place] = winner
+    }
+
+    if best == before { return }
+  }
+}
+
+// Removes the palettes that neither hold a need alone nor save a tile.
+fn Demand.trim(self, edit palettes: List<Palette>) {
+  tiles = @score(palettes).tiles
+  for place in reverse 0..palettes.size {
+    if not @relying_on(palettes, place).is_empty() { continue }
+    removed = palettes.remove(place)
+    if @score(palettes).tiles > tiles { palettes.insert(place, removed) }
+  }
+}
+
+// The palettes that the old packer makes, if it can.
+fn Demand.first_fit(self, limit: PaletteCount) -> List<Colors>? {
+  var groups = List.filled(limit, List<u8>())
+  for need in @needs {
+    place = try groups.find_where(group => union(group, need) is not none)
+    for color in need { groups[place].push_unique(color) }
+  }
+
+  groups.map(group => Colors(group))
+}
+
+// Between them, `groups` have to hold every need. The search also starts from the old packer's
+// palettes, so that it never ends with more tiles than that does.
+pub fn arrange(demand: Demand, groups: [Colors], limit: PaletteCount) -> List<Palette> {
+  var starts = [groups.list()].list()
+  if demand.first_fit(limit) is some(old_groups) { starts.push(old_groups) }
+
+  results = starts.map(start => {
+    var palettes = start.map(group => palette_of(group))
+    palettes.grow_to(limit, palette_of([]))
+    demand.improve(edit palettes)
+    demand.trim(edit palettes)
+    palettes
+  })
+
+  results.min_by(palettes => (demand.score(palettes).tiles, palettes.size))
+    else panic("there's at least one start")
+}
