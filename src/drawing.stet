@@ -14,12 +14,14 @@ pub data Drawing {
 
 pub fn Drawing.square_count(self) -> Size { @columns * @rows }
 
+pub fn Drawing.width(self) -> Size { @columns * side }
+
 pub fn Drawing.square(self, square: Size) -> Pixels {
   require square < @square_count()
 
   left = square % @columns * side
   top = square / @columns * side
-  arrays.filled_by(at => @pixels[(top + at / side) * (@columns * side) + left + at % side])
+  arrays.filled_by(at => @pixels[(top + at / side) * @width() + left + at % side])
 }
 
 // Names a square by its column and row, as a pin does.

@@ -1,11 +1,13 @@
 // tilepack pack DRAWING --out FILE
+// tilepack compare DRAWING
 //
 // This module reads and writes the files. README.md describes the commands.
 import cli
 import io
+import ./comparison { Outcome }
 import ./drawing { Drawing }
 import ./handheld { PaletteCount, max_palettes }
-import ./legacy { Legacy }
+import ./legacy
 import ./packer
 import ./report
 
@@ -13,19 +15,28 @@ import ./report
 data Options { command: Command }
 
 type Command =
-  | pack(drawing: cli.File, Pack)  // write a background file, or list the squares that don't fit
+  // write a background file, or list the squares that don't fit
+  | pack(drawing: cli.File, Pack)
+  // run both packers, and check their files with the old unpacker
+  | compare(drawing: cli.File, Compare)
 
 data Pack {
   out: cli.File,                          // the file to write
   palettes: PaletteCount = max_palettes,  // use at most N palettes
 }
 
+data Compare {
+  palettes: PaletteCount = max_palettes,  // use at most N palettes
+}
+
 Options is cli.Cli { command as "COMMAND" }
 Pack is cli.Cli { out as "-o --out FILE", palettes as "-p --palettes N" }
+Compare is cli.Cli { palettes as "-p --palettes N" }
 
 table Trouble  | exit_code: u8 {
   does_not_fit | 1
   bad_input    | 2
+  wrong_file   | 3
 }
 
 type Failure { trouble: Trouble, message: Text }
@@ -51,16 +62,38 @@ fn pack(source: cli.File, options: Pack) {
   }
 
   file = background.encode()
-  unpacked = Legacy.unpack(file) catch e { panic("the old unpacker refused our file: {e.reason}") }
-  if not unpacked.matches(drawing) { panic("our file doesn't unpack to the drawing") }
+  if comparison.inspect(drawing, file).fault() is some(fault) {
+    message = "{source}: nothing was written, since the packed file {fault}. This is a bug"
+    fail Failure { trouble: :wrong_file, message }
+  }
 
   io.save(options.out.path(), file)
   io.write_stdout(report.summary(drawing, background, file.size))
 }
 
+// It's no failure if the old packer gives up, since the new one is meant to fit more.
+fn compare(source: cli.File, options: Compare) {
+  drawing = read_drawing(source)
+  old_outcome = comparison.inspect(drawing, legacy.pack(drawing, options.palettes)) catch e {
+    Outcome.gave_up("stopped at square {drawing.name_of(e.square)}: {e.reason}")
+  }
+
+  background = packer.pack(drawing, options.palettes) catch e {
+    io.write_stdout(comparison.side_by_side(old_outcome, :gave_up("doesn't fit")))
+    fail does_not_fit(source, drawing, e)
+  }
+
+  new_outcome = comparison.inspect(drawing, background.encode())
+  io.write_stdout(comparison.side_by_side(old_outcome, new_outcome))
+  if old_outcome.fault() is not none or new_outcome.fault() is not none {
+    fail Failure { trouble: :wrong_file, message: "{source}: a packer's file isn't the drawing" }
+  }
+}
+
 fn run(command: Command) {
   match command {
     :pack(source, options) => pack(source, options)
+    :compare(source, options) => compare(source, options)
   }
 }
 

@@ -2,6 +2,7 @@
 import server/scenarios {
   CommandResult, check_all_or_nothing, read_file, read_file_bytes, run_command, write_file,
 }
+import ./legacy { Legacy }
 import ./sketches { marks, mirrored, numbered_shape, text_of }
 
 // Runs a test's commands on a machine that has a drawing, and a file from an earlier run.
@@ -73,4 +74,78 @@ test "bad input exits with 2" with scenarios {
 
 test "whatever fails, the file is the old one or the new one" with scenarios {
   with_tool(() => check_all_or_nothing("pack art -o art.bg"))
+}
+
+test "pack writes nothing if the old unpacker doesn't show the drawing" with scenarios {
+  with_tool(() => {
+    Legacy.unpack.answer_next(a_blank_square())
+    expect run_command("pack art -o art.bg") == CommandResult {
+      exit_code: 3,
+      stderr: "art: nothing was written, since the packed file has the wrong size. This is a bug\n",
+    }
+
+    expect read_file("art.bg") == "earlier"
+  })
+}
+
+fn a_blank_square() -> legacy.Unpacked {
+  legacy.Unpacked {
+    columns: 1,
+    rows: 1,
+    tile_count: 1,
+    palette_count: 1,
+    pixels: List.filled(64, 0),
+  }
+}
+
+test "compare sets the two packers side by side" with scenarios {
+  with_tool(() => {
+    expect run_command("compare art") == CommandResult {
+      stdout: """
+        packer  tiles  palettes  bytes  result
+        old         4         2     92  matches the drawing
+        new         3         2     76  matches the drawing
+
+        """,
+    }
+  })
+}
+
+test "compare only fails for want of room if the new packer does" with scenarios {
+  with_tool(() => {
+    write_file("art", text_of([marks([1]), marks([2]), marks([1, 3, 4]), marks([2, 5, 6])]))
+    expect run_command("compare art -p 2") == CommandResult {
+      stdout: """
+        packer  tiles  palettes  bytes  result
+        old         -         -      -  stopped at square 3,0: out of palettes
+        new         2         2     60  matches the drawing
+
+        """,
+    }
+
+    write_file("art", text_of([marks([1, 2, 3, 4])]))
+    expect run_command("compare art") == CommandResult {
+      exit_code: 1,
+      stdout: """
+        packer  tiles  palettes  bytes  result
+        old         -         -      -  stopped at square 0,0: too many colors
+        new         -         -      -  doesn't fit
+
+        """,
+      stderr: """
+        art:1: square 0,0 has 4 colors (1 2 3 4), but a palette holds 3
+        art: 1 square doesn't fit
+
+        """,
+    }
+  })
+}
+
+test "compare exits with 3 if a file isn't the drawing" with scenarios {
+  with_tool(() => {
+    Legacy.pack.answer_next(copy "junk".bytes)
+    ran = run_command("compare art")
+    expect ran.exit_code == 3 and ran.stderr == "art: a packer's file isn't the drawing\n"
+    expect ran.stdout.contains("can't be unpacked: it isn't a background file")
+  })
 }
