@@ -17,14 +17,20 @@ pub fn union(first: [u8], second: [u8]) -> Colors? {
 // Returns as few groups as will hold all the needs. If that's more than `limit`, earlier needs win,
 // and one is left out only if there's no way to hold it along with the earlier ones that were kept.
 pub fn choose(needs: [Colors], limit: PaletteCount) -> List<Colors> {
-  var groups: List<Colors> = [[]], kept = List<Colors>()
+  var groups: List<Colors> = [[]], kept = List<Colors>(), refused = Set<(List<u8>, Size)>()
   for need in needs {
     if not groups.any(group => holds(group, need)) {
+      // One color that no group has is as hard to fit as another, so a search needn't be repeated
+      // for each. This keeps a drawing with thousands of needs quick.
+      likeness = (need.filter(color => groups.any(group => group.has(color))), need.size)
+      if refused.has(likeness) { continue }
+
       if search(without_subsets(copy kept + [need]), groups.size) is some(regrouped) {
         groups = regrouped
       } else if groups.size < limit {
         groups.push(need)
       } else {
+        refused.add(likeness)
         continue
       }
     }

@@ -62,3 +62,19 @@ test "every pair of seven colors fits in seven palettes, as on the Fano plane" {
 }
 
 test "a drawing with no colors still gets a palette" { expect choose([[]], 8) == [[]] }
+
+// Each of four colors meets each of four others. That fills the palettes, though a count of slots
+// doesn't show it, so refusing a need takes a long search.
+test "every possible pair of colors is dealt with quickly" {
+  var needs = List<Colors>()
+  for low in 1..=4 {
+    for high in 5..=8 { needs.push([u8(low), u8(high)]) }
+  }
+
+  for high in 1..=255 {
+    for low in 1..high { needs.push([u8(low), u8(high)]) }
+  }
+
+  groups = choose(needs, 8)
+  expect holds_all(groups, needs[..16]) and groups.size == 8
+}
