@@ -17,6 +17,8 @@ pub fn union(first: [u8], second: [u8]) -> Colors? {
 // Returns as few groups as will hold all the needs. If that's more than `limit`, earlier needs win,
 // and one is left out only if there's no way to hold it along with the earlier ones that were kept.
 pub fn choose(needs: [Colors], limit: PaletteCount) -> List<Colors> {
+  claim result.size <= limit
+
   var groups: List<Colors> = [[]], kept = List<Colors>(), refused = Set<(List<u8>, Size)>()
   for need in needs {
     if not groups.any(group => holds(group, need)) {
@@ -48,6 +50,8 @@ fn without_subsets(needs: [Colors]) -> List<Colors> {
 // Finds at most `room` groups that hold all the needs, if there are any. No need is part of
 // another.
 fn search(needs: [Colors], room: Size) -> List<Colors>? {
+  claim if result is some(groups) { groups.size <= room }
+
   largest = needs.max_by(need => need.size) else return []
   if room == 0 or fewest_slots(needs) > room * colors_per_palette { return none }
 

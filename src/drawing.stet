@@ -1,7 +1,8 @@
 // A background as its artist drew it, and the text that it's kept in.
 
 import arrays
-import ./handheld { Extent, Pixels, TileNumber, side, transparent }
+import ./handheld { Extent, Pixels, TileNumber, area, side, transparent }
+import ./rules
 
 // Squares are numbered from 0, row by row.
 pub data Drawing {
@@ -18,6 +19,7 @@ pub fn Drawing.width(self) -> Size { @columns * side }
 
 pub fn Drawing.square(self, square: Size) -> Pixels {
   require square < @square_count()
+  claim every at in 0..area { result[at] == rules.drawn(self, square, at) }
 
   left = square % @columns * side
   top = square / @columns * side

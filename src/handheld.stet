@@ -1,6 +1,7 @@
 // What the handheld can load. FORMAT.md describes it.
 
 import arrays
+import ./file_spec
 
 pub const side = 8  // Squares and tiles are this many pixels wide and high.
 pub const area = side * side
@@ -46,6 +47,10 @@ pub fn palette_of(colors: [u8]) -> Palette {
 }
 
 pub fn tile_of(pixels: Pixels, palette: Palette) -> Tile {
+  claim every at in 0..area {
+    palette[result[at]] == pixels[at] and (result[at] == 0) == (pixels[at] == transparent)
+  }
+
   arrays.filled_by(at => {
     Slot(palette.find(pixels[at]) else panic("a square's palette holds all of its colors"))
   })
@@ -60,4 +65,17 @@ pub table Flip | mask: Int {
   both_ways    | 0b111_111
 }
 
-pub fn flipped(tile: Tile, flip: Flip) -> Tile { arrays.filled_by(at => tile[at ^ flip.mask]) }
+// Returns the position whose pixel a flip brings to this one.
+pub fn Flip.source(self, at: Int) -> Int {
+  require 0 <= at < area
+  claim 0 <= result < area and result == file_spec.source(Int(self), at) by { cases self }
+
+  at ^ @mask
+}
+
+pub fn flipped(tile: Tile, flip: Flip) -> Tile {
+  // When the handheld flips it in the same way, it shows the original.
+  claim every at in 0..area { result[file_spec.source(Int(flip), at)] == tile[at] }
+
+  arrays.filled_by(at => tile[flip.source(at)])
+}

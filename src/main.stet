@@ -61,7 +61,7 @@ fn pack(source: cli.File, options: Pack) {
     fail does_not_fit(source, drawing, e)
   }
 
-  file = background.encode()
+  file = packer.file_for(background, drawing)
   if comparison.inspect(drawing, file).fault() is some(fault) {
     message = "{source}: nothing was written, since the packed file {fault}. This is a bug"
     fail Failure { trouble: :wrong_file, message }
@@ -83,7 +83,7 @@ fn compare(source: cli.File, options: Compare) {
     fail does_not_fit(source, drawing, e)
   }
 
-  new_outcome = comparison.inspect(drawing, background.encode())
+  new_outcome = comparison.inspect(drawing, packer.file_for(background, drawing))
   io.write_stdout(comparison.side_by_side(old_outcome, new_outcome))
   if old_outcome.fault() is not none or new_outcome.fault() is not none {
     fail Failure { trouble: :wrong_file, message: "{source}: a packer's file isn't the drawing" }

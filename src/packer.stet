@@ -5,6 +5,7 @@ import ./color_groups { Colors, holds }
 import ./drawing { Drawing }
 import ./handheld { PaletteCount, TileNumber, colors_per_palette }
 import ./recolor
+import ./rules
 import ./tileset
 
 pub type Reason =
@@ -19,8 +20,20 @@ pub data Misfit { square: Size, reason: Reason }
 pub data DoesNotFit { misfits: List<Misfit> }
 
 fn pin_misfits(drawing: Drawing) -> List<Misfit> {
+  claim if result.is_empty() { recolor.pins_are_alike(drawing) }
+
   var firsts = Map<TileNumber, Size>(), misfits = List<Misfit>()
   for square in 0..drawing.square_count() {
+    invariant if misfits.is_empty() {
+      every done, pin in drawing.pins {
+        if done < square {
+          firsts.get(pin) is some(first) and drawing.square(done) == drawing.square(first)
+        }
+      }
+    }
+
+    invariant every _, first in firsts { first < square }
+
     tile = drawing.pins.get(square) else continue
     first = firsts.get_or_insert(tile, square)
     if drawing.square(square) != drawing.square(first) {
@@ -56,6 +69,10 @@ fn color_misfits(colors: [List<u8>], groups: [Colors]) -> List<Misfit> {
 
 // Tiles depend on palettes, so they're only counted once every square has one.
 pub fn pack(drawing: Drawing, limit: PaletteCount) -> Background {
+  claim if succeeds {
+    tileset.is_faithful(result, drawing) and result.palettes.size <= limit
+  }
+
   colors = List.filled_by(drawing.square_count(), square => {
     handheld.colors_in(drawing.square(square)).sorted()
   })
@@ -69,4 +86,12 @@ pub fn pack(drawing: Drawing, limit: PaletteCount) -> Background {
   tileset.assemble(drawing, recolor.plan(drawing, groups, limit)) catch e {
     fail DoesNotFit { misfits: e.squares.map(square => Misfit { square, reason: :no_tile }) }
   }
+}
+
+// Returns the file for what `pack` made of this drawing.
+pub fn file_for(background: Background, drawing: Drawing) -> List<u8> {
+  proved require tileset.is_faithful(background, drawing)
+  claim rules.all_hold(result, drawing, background.palettes.size)
+
+  background.encode()
 }

@@ -3,7 +3,7 @@
 import ./background { PaletteNumber }
 import ./color_groups { Colors, holds }
 import ./drawing { Drawing }
-import ./handheld { Palette, PaletteCount, Tile, colors_in }
+import ./handheld { Palette, PaletteCount, Pixels, Tile, colors_in }
 import ./shapes { Coloring, arrangements_in, arrangements_in_any, fewest_arrangements }
 import ./slot_search { Demand }
 import ./tileset { Plan }
@@ -26,15 +26,15 @@ fn first_palette(palettes: [Palette], suits: fn(Palette) -> Bool) -> PaletteNumb
   palettes.find_where(suits) else panic("some palette suits each square")
 }
 
-// No other choices would take fewer tiles with these palettes. A pinned square takes the first one
-// that holds its colors, so all the squares of one pin get the same.
+// This depends only on the pixels, so all the squares of one pin get the same palette.
+fn pinned_choice(pixels: Pixels, palettes: [Palette]) -> PaletteNumber {
+  colors = colors_in(pixels)
+  first_palette(palettes, palette => holds(palette, colors))
+}
+
+// No other choices would take fewer tiles with these palettes.
 fn choose_palettes(drawing: Drawing, survey: Survey, palettes: [Palette]) -> List<PaletteNumber> {
   var choices: List<PaletteNumber> = List.filled(drawing.square_count(), 0)
-  for square, _ in drawing.pins {
-    colors = colors_in(drawing.square(square))
-    choices[square] = first_palette(palettes, palette => holds(palette, colors))
-  }
-
   for _, colorings in survey {
     kept = fewest_arrangements(colorings.map((own, _) => arrangements_in_any(palettes, own)))
     for coloring, squares in colorings {
@@ -43,7 +43,13 @@ fn choose_palettes(drawing: Drawing, survey: Survey, palettes: [Palette]) -> Lis
     }
   }
 
-  choices
+  List.filled_by(choices.size, square => {
+    if drawing.pins.has(square) {
+      pinned_choice(drawing.square(square), palettes)
+    } else {
+      choices[square]
+    }
+  })
 }
 
 fn demand_of(drawing: Drawing, survey: Survey) -> Demand {
@@ -59,8 +65,21 @@ fn demand_of(drawing: Drawing, survey: Survey) -> Demand {
   Demand { needs: needs.keys(), colorings: places.keys(), families }
 }
 
+pub spec fn pins_are_alike(drawing: Drawing) -> Bool {
+  every first, pin in drawing.pins {
+    every second, other_pin in drawing.pins {
+      if pin == other_pin and first < drawing.square_count() and second < drawing.square_count() {
+        drawing.square(first) == drawing.square(second)
+      }
+    }
+  }
+}
+
 // Some group has to hold each square's colors.
 pub fn plan(drawing: Drawing, groups: [Colors], limit: PaletteCount) -> Plan {
+  claim result.palettes.size <= max(groups.size, limit)
+  claim if pins_are_alike(drawing) { tileset.pins_agree(drawing, result) }
+
   survey = survey_of(drawing)
   palettes = slot_search.arrange(demand_of(drawing, survey), groups, limit)
   Plan { palettes, choices: choose_palettes(drawing, survey, palettes) }

@@ -16,7 +16,7 @@ pub type Coloring = List<Colors>
 pub fn shape_of(pixels: Pixels) -> (Tile, Coloring) {
   readings = Flip.all
     .map(flip => {
-      turned: Pixels = arrays.filled_by(at => pixels[at ^ flip.mask])
+      turned: Pixels = arrays.filled_by(at => pixels[flip.source(at)])
       colors: Colors = colors_in(turned)
       (tile_of(turned, palette_of(colors)), colors)
     })

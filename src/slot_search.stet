@@ -63,6 +63,8 @@ fn Demand.replacements(self, palettes: [Palette], place: Size) -> Set<Palette> {
 }
 
 fn Demand.improve(self, edit palettes: List<Palette>) {
+  claim palettes.size == old palettes.size
+
   var best = @score(palettes)
   loop {
     before = best
@@ -86,6 +88,8 @@ fn Demand.improve(self, edit palettes: List<Palette>) {
 
 // Removes the palettes that neither hold a need alone nor save a tile.
 fn Demand.trim(self, edit palettes: List<Palette>) {
+  claim palettes.size <= old palettes.size
+
   tiles = @score(palettes).tiles
   for place in reverse 0..palettes.size {
     if not @relying_on(palettes, place).is_empty() { continue }
@@ -108,6 +112,8 @@ fn Demand.first_fit(self, limit: PaletteCount) -> List<Colors>? {
 // Between them, `groups` have to hold every need. The search also starts from the old packer's
 // palettes, so that it never ends with more tiles than that does.
 pub fn arrange(demand: Demand, groups: [Colors], limit: PaletteCount) -> List<Palette> {
+  claim result.size <= max(groups.size, limit)
+
   var starts = [groups.list()].list()
   if demand.first_fit(limit) is some(old_groups) { starts.push(old_groups) }
 

@@ -2,7 +2,11 @@
 
 import ./background { Background, PaletteNumber, Placement }
 import ./drawing { Drawing }
-import ./handheld { Flip, Palette, Tile, TileNumber, flipped, max_tiles, tile_of }
+import ./file_spec
+import ./handheld {
+  Flip, Palette, Tile, TileNumber, area, flipped, max_palettes, max_tiles, tile_of,
+}
+import ./rules
 
 // The palettes, and the one that each square is drawn through.
 pub data Plan { palettes: List<Palette>, choices: List<PaletteNumber> }
@@ -13,10 +17,24 @@ pub data OutOfTiles { squares: List<Size> }
 // A square as a tile that has no number yet.
 data Cut { tile: Tile, flip: Flip }
 
+// The slot that the handheld finds for a pixel.
+spec fn Cut.slot(self, at: Int) -> Int { @tile[file_spec.source(Int(@flip), at)] }
+
+spec fn Cut.shows(self, palette: Palette, drawing: Drawing, square: Int) -> Bool {
+  every at in 0..area {
+    color = rules.drawn(drawing, square, at)
+    palette[@slot(at)] == color and (@slot(at) == 0) == (color == 0)
+  }
+}
+
 // Tiles that are flips of each other all come out as the same one, the least of the four.
 fn shareable(tile: Tile) -> Cut {
+  claim every at in 0..area { result.slot(at) == tile[at] }
+
   var least = Cut { tile, flip: :as_is }
   for flip in Flip.all {
+    invariant every at in 0..area { least.slot(at) == tile[at] }
+
     turned = flipped(tile, flip)
     if turned < least.tile { least = Cut { tile: turned, flip } }
   }
@@ -26,11 +44,23 @@ fn shareable(tile: Tile) -> Cut {
 
 // A pinned tile is stored as it was drawn, so that an animation's frames can be too.
 fn cut(drawing: Drawing, plan: Plan, square: Size) -> Cut {
+  claim square < plan.choices.size and plan.choices[square] < plan.palettes.size
+  claim result.shows(plan.palettes[plan.choices[square]], drawing, square)
+  claim if drawing.pins.has(square) { result.flip == :as_is }
+
   tile = tile_of(drawing.square(square), plan.palettes[plan.choices[square]])
   if drawing.pins.has(square) { Cut { tile, flip: :as_is } } else { shareable(tile) }
 }
 
 fn free_numbers(pins: Map<Size, TileNumber>) -> List<TileNumber> {
+  claim every number in result {
+    every _, pin in pins { number != pin }
+  }
+
+  claim every later in 0..result.size {
+    every earlier in 0..later { result[earlier] < result[later] }
+  }
+
   pinned = Set.of(pins.values())
   var free = List<TileNumber>()
   for number in 0..max_tiles {
@@ -51,11 +81,34 @@ fn out_of_tiles(cuts: [Cut], pins: Map<Size, TileNumber>, room: Size) -> OutOfTi
   OutOfTiles { squares: by_use[room..].flatten().sorted() }
 }
 
+// Pinned squares have their own numbers, and the others only share a number if they share a tile.
+spec fn are_numbered(cuts: [Cut], pins: Map<Size, TileNumber>, numbers: [TileNumber]) -> Bool {
+  numbers.size <= cuts.size and every square, number in numbers {
+    if pins.get(square) is some(own) {
+      number == own
+    } else {
+      every _, pin in pins { number != pin } and every other in 0..numbers.size {
+        if numbers[other] == number { cuts[other].tile == cuts[square].tile }
+      }
+    }
+  }
+}
+
 // Returns each square's tile number.
 fn number_tiles(cuts: [Cut], pins: Map<Size, TileNumber>) -> List<TileNumber> {
+  claim if succeeds {
+    are_numbered(cuts, pins, result) and result.size == cuts.size
+  }
+
   free = free_numbers(pins)
   var shared = Map<Tile, TileNumber>(), numbers = List<TileNumber>()
   for square, each_cut in cuts {
+    invariant numbers.size == square and shared.size <= free.size
+    invariant every at in 0..shared.size { shared.value_at(at) == free[at] }
+    invariant every done, number in numbers {
+      if pins.has(done) { number == pins[done] } else { shared.get(cuts[done].tile) == number }
+    }
+
     if pins.get(square) is some(pin) {
       numbers.push(pin)
     } else if shared.get(each_cut.tile) is some(number) {
@@ -70,13 +123,59 @@ fn number_tiles(cuts: [Cut], pins: Map<Size, TileNumber>) -> List<TileNumber> {
   numbers
 }
 
-// Squares that are pinned to one number have to be alike, and have the same palette in the plan.
+// Squares that are pinned to one number are alike, and have the same palette.
+pub spec fn pins_agree(drawing: Drawing, plan: Plan) -> Bool {
+  plan.choices.size == drawing.square_count() and every first, pin in drawing.pins {
+    every second, other_pin in drawing.pins {
+      if pin == other_pin and first < plan.choices.size and second < plan.choices.size {
+        plan.choices[first] == plan.choices[second] and every at in 0..area {
+          rules.drawn(drawing, first, at) == rules.drawn(drawing, second, at)
+        }
+      }
+    }
+  }
+}
+
+// This is what the rules ask of a background before it's written as bytes.
+pub spec fn is_faithful(background: Background, drawing: Drawing) -> Bool {
+  background.is_complete()
+    and background.columns == drawing.columns
+    and background.rows == drawing.rows
+    and every square, placement in background.map {
+      placed = Cut { tile: background.tiles[placement.tile], flip: placement.flip }
+      placed.shows(background.palettes[placement.palette], drawing, square)
+        and if drawing.pins.get(square) is some(own) {
+          placement.tile == own and placement.flip == :as_is
+        } else {
+          every _, pin in drawing.pins { placement.tile != pin }
+        }
+    }
+}
+
 pub fn assemble(drawing: Drawing, plan: Plan) -> Background {
+  proved require pins_agree(drawing, plan)
+  proved require plan.palettes.size <= max_palettes
+  claim if succeeds {
+    is_faithful(result, drawing) and result.palettes == plan.palettes
+  }
+
   cuts = List.filled_by(drawing.square_count(), square => cut(drawing, plan, square))
   numbers = number_tiles(cuts, drawing.pins)
+  prove every first, number in numbers {
+    every second in 0..numbers.size {
+      if numbers[second] == number { cuts[first].tile == cuts[second].tile }
+    }
+  }
 
   var tiles = Map<TileNumber, Tile>(), map = List<Placement>()
   for square, number in numbers {
+    invariant map.size == square
+    invariant every done, placement in map {
+      placement
+          == Placement { tile: numbers[done], flip: cuts[done].flip, palette: plan.choices[done] }
+        and tiles.get(numbers[done]) == cuts[done].tile
+    }
+
     tiles[number] = cuts[square].tile
     map.push(Placement { tile: number, flip: cuts[square].flip, palette: plan.choices[square] })
   }

@@ -1,0 +1,57 @@
+// The rules that every packed file keeps, stated of its bytes. Only claims use these.
+
+import ./drawing { Drawing }
+import ./file_spec
+
+// The color that was drawn at a position in a square.
+pub spec fn drawn(drawing: Drawing, square: Int, at: Int) -> Int {
+  x = square % drawing.columns * 8 + at % 8
+  y = square / drawing.columns * 8 + at / 8
+  file_spec.byte(drawing.pixels, y * (drawing.columns * 8) + x)
+}
+
+pub spec fn shows_every_pixel(file: [u8], drawing: Drawing) -> Bool {
+  file_spec.columns(file) == drawing.columns
+    and file_spec.rows(file) == drawing.rows
+    and every square in 0..drawing.columns * drawing.rows {
+      every at in 0..64 {
+        file_spec.color(file, square, at) == drawn(drawing, square, at)
+      }
+    }
+}
+
+// A well-formed file has room for just four slots in each palette, so none can be too large.
+pub spec fn fits_the_handheld(file: [u8], palette_limit: Int) -> Bool {
+  file_spec.is_well_formed(file) and file_spec.palette_count(file) <= palette_limit
+}
+
+pub spec fn reserves_slot_zero(file: [u8], drawing: Drawing) -> Bool {
+  every palette in 0..file_spec.palette_count(file) {
+    file_spec.palette_color(file, palette, 0) == 0
+  }
+    and every square in 0..drawing.columns * drawing.rows {
+      every at in 0..64 {
+        (file_spec.slot(file, square, at) == 0) == (drawn(drawing, square, at) == 0)
+      }
+    }
+}
+
+// A square has a pinned number exactly when it was pinned to that, so an animation reaches all of
+// its own squares, the right way up, and no others.
+pub spec fn keeps_pins(file: [u8], drawing: Drawing) -> Bool {
+  every square in 0..drawing.columns * drawing.rows {
+    number = file_spec.tile_number(file, square)
+    if drawing.pins.get(square) is some(pin) {
+      number == pin and file_spec.flip_bits(file, square) == 0
+    } else {
+      every _, pin in drawing.pins { number != pin }
+    }
+  }
+}
+
+pub spec fn all_hold(file: [u8], drawing: Drawing, palette_limit: Int) -> Bool {
+  shows_every_pixel(file, drawing)
+    and fits_the_handheld(file, palette_limit)
+    and reserves_slot_zero(file, drawing)
+    and keeps_pins(file, drawing)
+}
