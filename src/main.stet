@@ -7,9 +7,14 @@ import io
 import ./comparison { Outcome }
 import ./drawing { Drawing }
 import ./handheld { PaletteCount, max_palettes }
-import ./legacy
+import ./legacy { Legacy }
 import ./packer
 import ./report
+import ./rules
+
+// Nothing is written but by `pack`, whose claims say what it saves.
+claim never uses files except [files.read, io.save]
+claim never uses io.save except [pack]
 
 // Packs drawings into background files for the handheld.
 data Options { command: Command }
@@ -52,6 +57,18 @@ fn does_not_fit(source: cli.File, drawing: Drawing, why: packer.DoesNotFit) -> F
 }
 
 fn pack(source: cli.File, options: Pack) {
+  // It only saves a file that keeps the rules for the drawing that it read.
+  claim before io.save(_, saved) {
+    any read_drawing(_) returned art { rules.all_hold(saved, art, options.palettes) }
+  }
+
+  // The old unpacker has shown that drawing too.
+  claim before io.save(_, saved) {
+    any read_drawing(_) returned art {
+      any Legacy.unpack(checked) returned shown { checked == saved and shown.pixels == art.pixels }
+    }
+  }
+
   drawing = read_drawing(source)
   if io.is_same_file(source.path(), options.out.path()) {
     fail Failure { trouble: :bad_input, message: "{source}: --out would overwrite the drawing" }
