@@ -16,3 +16,21 @@
 4. A square that I pinned has the tile number that I gave it, and no other square has that number.
 5. Whatever the old packer could pack still packs, in no more tiles.
 6. If my drawing doesn't fit, I'm told which squares to mend, and my last file is left alone.
+
+## Other rules
+- Recoloring swaps colors one for one. Transparency is never swapped with a color, and no palette has
+  a color twice.
+- Saving a tile comes before saving a palette, so a spare palette may repeat another's colors in a
+  different order. `--palettes` limits that.
+- A pinned tile is stored the way up that it was drawn, and all of its squares use one palette. Its
+  slots may change from one packing to the next, so `pack` prints its palette.
+- Other tiles take the lowest numbers that aren't pinned, in the order that they first appear. A gap
+  below a high pin is filled with blank tiles, which count in the totals that are printed.
+- When palettes run out, the sets of colors that most squares use are kept, and the earlier one wins
+  a tie. A square is only named if its colors can't fit along with those that were kept.
+- When tiles run out, the squares of the least used tiles are named, and never a pinned one. Tiles
+  are only counted once there's no trouble with colors or pins.
+- A drawing is at most 65,535 squares wide and high, as the file's header is. Only the first mistake
+  in its text is reported, and pinning a square twice is one.
+- `pack` replaces an existing file, but refuses to write over the drawing.
+- `compare` exits with 0 if only the old packer gives up.

@@ -149,3 +149,21 @@ test "compare exits with 3 if a file isn't the drawing" with scenarios {
     expect ran.stdout.contains("can't be unpacked: it isn't a background file")
   })
 }
+
+const pond: [u8] = embed "../examples/pond.txt"
+
+test "the README's drawing shares tiles between flipped and recolored trees" with scenarios {
+  with_tool(() => {
+    write_file("pond", pond)
+    expect run_command("pack pond -o pond.bg") == CommandResult {
+      stdout: """
+        18 squares in 5 tiles and 3 palettes, 140 bytes
+        palette 0: . 3 1 2
+        palette 1: . 3 4 5
+        palette 2: . 6 7 .
+        tile 0 is pinned, with palette 2
+
+        """,
+    }
+  })
+}
