@@ -68,7 +68,7 @@ pub table Flip | mask: Int {
 // Returns the position whose pixel a flip brings to this one.
 pub fn Flip.source(self, at: Int) -> Int {
   require 0 <= at < area
-  claim 0 <= result < area and result == file_spec.source(Int(self), at) by { cases self }
+  claim 0 <= result < area and result == file_spec.source(Int(self), at)
 
   at ^ @mask
 }

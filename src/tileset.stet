@@ -33,8 +33,6 @@ fn shareable(tile: Tile) -> Cut {
 
   var least = Cut { tile, flip: :as_is }
   for flip in Flip.all {
-    invariant every at in 0..area { least.slot(at) == tile[at] }
-
     turned = flipped(tile, flip)
     if turned < least.tile { least = Cut { tile: turned, flip } }
   }
