@@ -17,7 +17,6 @@ pub data Background {
 }
 
 const bytes_per_tile = 16
-const blank: Tile = [0; area]
 
 // The number of tiles in the file, including those that fill gaps.
 pub fn Background.tile_count(self) -> Int {
@@ -75,7 +74,7 @@ pub fn Background.encode(self) -> List<u8> {
   file.put_le16(u16(@palettes.size))
   file.append(List.filled_by(@palettes.size * 4, at => @palettes[at / 4][at % 4]))
   file.append(List.filled_by(tile_count * bytes_per_tile, at => {
-    tile_byte(@tiles.get(at / bytes_per_tile) else blank, at % bytes_per_tile)
+    tile_byte(@tiles.get(at / bytes_per_tile) else handheld.blank_tile, at % bytes_per_tile)
   }))
 
   file.append(List.filled_by(@map.size * 2, at => @map[at / 2].bits().le_bytes()[at % 2]))

@@ -2,7 +2,7 @@ import ./handheld { flipped }
 import ./legacy { Legacy }
 
 test "each part of the file is where FORMAT.md puts it" {
-  var tile = blank
+  var tile = handheld.blank_tile
   tile[0] = 1
   tile[63] = 2
   background = Background {

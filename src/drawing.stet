@@ -1,6 +1,5 @@
 // A background as its artist drew it, and the text that it's kept in.
 
-import arrays
 import ./handheld { Extent, Pixels, TileNumber, area, side, transparent }
 import ./rules
 
@@ -23,7 +22,7 @@ pub fn Drawing.square(self, square: Size) -> Pixels {
 
   left = square % @columns * side
   top = square / @columns * side
-  arrays.filled_by(at => @pixels[(top + at / side) * @width() + left + at % side])
+  handheld.pixels_by(at => @pixels[(top + at / side) * @width() + left + at % side])
 }
 
 // Names a square by its column and row, as a pin does.

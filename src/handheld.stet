@@ -1,6 +1,5 @@
 // What the handheld can load. FORMAT.md describes it.
 
-import arrays
 import ./file_spec
 
 pub const side = 8  // Squares and tiles are this many pixels wide and high.
@@ -19,6 +18,12 @@ pub type Extent = Int where 1 <= it <= 0xffff
 // A square's color numbers, row by row.
 pub type Pixels = [u8; area]
 
+pub fn pixels_by(color_at: fn(Int) -> u8) -> Pixels {
+  var pixels: Pixels = [transparent; area]
+  for at in 0..area { pixels[at] = color_at(at) }
+  pixels
+}
+
 // Lists a square's colors in the order that they first appear, leaving out transparency.
 pub fn colors_in(pixels: Pixels) -> List<u8> {
   var colors = List<u8>()
@@ -33,6 +38,8 @@ pub type Slot = u8 where it <= colors_per_palette
 
 // A tile's slots, row by row.
 pub type Tile = [Slot; area]
+
+pub const blank_tile: Tile = [0; area]
 
 // The color in each slot. An unused slot is transparent too.
 pub type Palette = [u8; colors_per_palette + 1] where it[0] == transparent
@@ -51,9 +58,12 @@ pub fn tile_of(pixels: Pixels, palette: Palette) -> Tile {
     palette[result[at]] == pixels[at] and (result[at] == 0) == (pixels[at] == transparent)
   }
 
-  arrays.filled_by(at => {
-    Slot(palette.find(pixels[at]) else panic("a square's palette holds all of its colors"))
-  })
+  var tile = blank_tile
+  for at, color in pixels {
+    tile[at] = Slot(palette.find(color) else panic("a square's palette holds all of its colors"))
+  }
+
+  tile
 }
 
 // A flip mirrors a pixel's column, its row or both, by inverting those bits of its position. The
@@ -77,5 +87,7 @@ pub fn flipped(tile: Tile, flip: Flip) -> Tile {
   // When the handheld flips it in the same way, it shows the original.
   claim every at in 0..area { result[file_spec.source(Int(flip), at)] == tile[at] }
 
-  arrays.filled_by(at => tile[flip.source(at)])
+  var turned = blank_tile
+  for at in 0..area { turned[at] = tile[flip.source(at)] }
+  turned
 }

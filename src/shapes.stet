@@ -5,7 +5,6 @@
 // standard way. Only squares of one shape can share a tile. They do if their palettes put the
 // shape's colors in the same slots, which is called an *arrangement*. There are only six of those.
 
-import arrays
 import ./color_groups { Colors }
 import ./handheld { Flip, Palette, Pixels, Tile, colors_in, palette_of, tile_of }
 
@@ -16,7 +15,7 @@ pub type Coloring = List<Colors>
 pub fn shape_of(pixels: Pixels) -> (Tile, Coloring) {
   readings = Flip.all
     .map(flip => {
-      turned: Pixels = arrays.filled_by(at => pixels[flip.source(at)])
+      turned = handheld.pixels_by(at => pixels[flip.source(at)])
       colors: Colors = colors_in(turned)
       (tile_of(turned, palette_of(colors)), colors)
     })

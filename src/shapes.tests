@@ -2,7 +2,7 @@ import ./sketches { Sketch, marks, mirrored, upside_down }
 
 test "a flip or a change of colors keeps the shape" (sketch: Sketch) {
   pixels = sketch.pixels()
-  recolored: Pixels = arrays.filled_by(at => if pixels[at] == 0 { 0 } else { 100 - pixels[at] })
+  recolored = handheld.pixels_by(at => if pixels[at] == 0 { 0 } else { 100 - pixels[at] })
   for other in [recolored, mirrored(recolored), upside_down(pixels)] {
     expect shape_of(other).0 == shape_of(pixels).0
   }

@@ -1,18 +1,17 @@
 // Short ways for tests to draw squares and backgrounds.
 
-import arrays
 import ./drawing { Drawing }
 import ./handheld { Pixels }
 
 // A square that begins with these colors, and is otherwise transparent.
-pub fn marks(colors: [u8]) -> Pixels { arrays.filled_by(at => colors.get(at) else 0) }
+pub fn marks(colors: [u8]) -> Pixels { handheld.pixels_by(at => colors.get(at) else 0) }
 
 pub fn mirrored(pixels: Pixels) -> Pixels {
-  arrays.filled_by(at => pixels[at / 8 * 8 + 7 - at % 8])
+  handheld.pixels_by(at => pixels[at / 8 * 8 + 7 - at % 8])
 }
 
 pub fn upside_down(pixels: Pixels) -> Pixels {
-  arrays.filled_by(at => pixels[(7 - at / 8) * 8 + at % 8])
+  handheld.pixels_by(at => pixels[(7 - at / 8) * 8 + at % 8])
 }
 
 // A different shape for each number below 65,536, in color 1. None is a flip of another, since only
@@ -58,7 +57,7 @@ pub fn Sketch.pixels(self) -> Pixels {
     :solid => [a; 64]
     :corner => marks([a, a, b])
     :hook => marks([a, b, b, c])
-    :stripes => arrays.filled_by(at => if at < 32 { a } else { b })
+    :stripes => handheld.pixels_by(at => if at < 32 { a } else { b })
     :ends => marks([a, 0, 0, b, b, 0, 0, c])
   }
 
