@@ -1,3 +1,6 @@
+import random
+import ./sketches { Art }
+
 // Returns the text of a drawing whose pixels are numbered in reading order.
 fn numbered(width: Int, height: Int) -> Text {
   var text = ""
@@ -25,6 +28,68 @@ test "dots, comments, blank lines and Windows' text files are read" {
 test "pins may come anywhere, and name several squares" {
   drawing = parse("pin 1023 at 2,0 0,1\n" + numbered(24, 16) + "pin 0 at 2,1")
   expect drawing.pins.into_list() == [(2, 1023), (3, 1023), (5, 0)]
+}
+
+// Any colors, with about half of the squares pinned. Pins often share a number.
+fn scribble(edit rng: random.Rng, columns: Int, rows: Int) -> Art {
+  var art = Art { columns, squares: [], pins: [] }
+  for square in 0..columns * rows {
+    colors = rng.bytes(64).map(color => if color % 7 == 1 { 0 } else { color })
+    art.squares.push(sketches.marks(colors))
+    if rng.chance(0.5) {
+      art.pins.push((square, [0, 1023, rng.below(1024)][rng.below(3)]))
+    }
+  }
+
+  art
+}
+
+fn pick(edit rng: random.Rng, choices: [Str]) -> Text { choices[rng.below(choices.size)] }
+
+// Writes a drawing in any of the ways that README.md allows.
+fn untidy_text(edit rng: random.Rng, art: Art) -> Text {
+  var lines = List<List<Text>>()
+  for row in art.pixels().chunks(art.columns * 8) {
+    lines.push(row.map(color => {
+      if color == 0 and rng.chance(0.5) { "." } else { color.zero_pad(rng.below(5)) }
+    }))
+  }
+
+  for tile, pins in art.pins.group_by(((_, tile)) => tile) {
+    for some_pins in pins.chunks(rng.between(1, 3)) {
+      var words: List<Text> = ["pin", "{tile}", "at"]
+      for (square, _) in some_pins { words.push("{square % art.columns},{square / art.columns}") }
+      lines.insert(rng.between(0, lines.size), words)
+    }
+  }
+
+  var text = pick(edit rng, ["", "\u{feff}"])
+  for at, words in lines {
+    if at > 0 {
+      text.add(pick(edit rng, ["\n", "\r\n", "\n\n", "\n \t\n", "\n# 1 2 3\n"]))
+    }
+
+    text.add(pick(edit rng, ["", "  "]) + words.join(pick(edit rng, [" ", "   ", "\t"])))
+    text.add(pick(edit rng, ["", " ", "#7", " # pin 9 at 0,0"]))
+  }
+
+  text
+}
+
+type FewSquares = Int where 1 <= it <= 12
+
+test "a drawing reads back, however it's written" (
+  seed: u64,
+  columns: FewSquares,
+  rows: FewSquares,
+) {
+  var rng = random.new(seed)
+  art = scribble(edit rng, columns, rows)
+  drawing = parse(untidy_text(edit rng, art))
+  expect drawing.columns == columns and drawing.rows == rows
+  expect drawing.pixels == art.pixels()
+  expect List.filled_by(columns * rows, square => drawing.square(square)) == art.squares
+  expect drawing.pins.map((square, tile) => (Int(square), Int(tile))).sorted() == art.pins
 }
 
 test "a mistake in the pixels is reported with its line" {

@@ -3,7 +3,7 @@ import server/scenarios {
   CommandResult, check_all_or_nothing, read_file, read_file_bytes, run_command, write_file,
 }
 import ./legacy { Legacy }
-import ./sketches { marks, mirrored, numbered_shape, text_of }
+import ./sketches { Art, marks, mirrored, numbered_shape, text_of }
 
 // Runs a test's commands on a machine that has a drawing, and a file from an earlier run.
 fn with_tool(scene: fn()) {
@@ -51,6 +51,24 @@ test "pack points to the squares that don't fit, and leaves the file alone" with
     }
 
     expect read_file("art.bg") == "earlier"
+  })
+}
+
+test "a misfit is named by its column and row, and the line where it begins" with scenarios {
+  with_tool(() => {
+    var squares = List.filled(6, marks([1]))
+    squares[2] = marks([2])
+    squares[5] = marks([1, 2, 3, 4])
+    write_file("art", "\n" + Art { columns: 2, squares, pins: [(1, 7), (2, 7)] }.text())
+    expect run_command("pack art -o art.bg") == CommandResult {
+      exit_code: 1,
+      stderr: """
+        art:10: square 0,1 isn't like square 1,0, but both are pinned to tile 7
+        art:18: square 1,2 has 4 colors (1 2 3 4), but a palette holds 3
+        art: 2 squares don't fit
+
+        """,
+    }
   })
 }
 

@@ -1,33 +1,51 @@
 import ./handheld { Pixels }
 import ./legacy { Legacy }
-import ./sketches { Sketches, drawing_from, drawing_of, marks, mirrored, numbered_shape }
+import ./sketches { Art, FewRows, Sketches, art_from, drawing_of, marks, mirrored, numbered_shape }
 
-test "a packed file keeps the spec's rules" (sketches: Sketches, limit: PaletteCount) {
-  drawing = drawing_from(sketches)
+// Checks a file against what was meant, and not against the drawing as it was read.
+fn expect_rules_kept(file: [u8], art: Art, limit: PaletteCount) {
+  // The old unpacker refuses a file that has a color in a transparent slot.
+  unpacked = Legacy.unpack(file)
+  expect unpacked.columns == art.columns and unpacked.pixels == art.pixels()
+  expect unpacked.palette_count <= limit
+
+  map = file.last_items(2 * art.squares.size)
+  pins = Map.of_pairs(art.pins)
+  pinned = Set.of(pins.values())
+  for square in 0..art.squares.size {
+    number = Int(map[2 * square]) + 256 * Int(map[2 * square + 1] % 4)
+    if pins.get(square) is some(tile) {
+      expect number == tile
+    } else {
+      expect not pinned.has(number)
+    }
+  }
+}
+
+test "a packed file keeps the spec's rules" (
+  sketches: Sketches,
+  rows: FewRows,
+  limit: PaletteCount,
+) {
+  art = art_from(sketches, rows)
+  drawing = art.drawing()
   file = pack(drawing, limit).encode() catch DoesNotFit(_) {
     expect legacy.pack(drawing, limit) fails legacy.GaveUp { .. }
     return
   }
 
-  // The old unpacker refuses a file that has a color in a transparent slot.
-  unpacked = Legacy.unpack(file)
-  expect unpacked.pixels == drawing.pixels
-  expect unpacked.palette_count <= limit
-
-  map = file.last_items(2 * sketches.size)
-  for square, (_, pin) in sketches {
-    number = Int(map[2 * square]) + 256 * Int(map[2 * square + 1] % 4)
-    if pin is some(tile) {
-      expect number == tile
-    } else {
-      expect not sketches.any(((_, other)) => other == number)
-    }
-  }
+  expect_rules_kept(file, art, limit)
 }
 
-test "it never takes more tiles than the old packer" (sketches: Sketches, limit: PaletteCount) {
-  drawing = drawing_from(sketches)
+test "it never takes more tiles than the old packer" (
+  sketches: Sketches,
+  rows: FewRows,
+  limit: PaletteCount,
+) {
+  art = art_from(sketches, rows)
+  drawing = art.drawing()
   old_file = legacy.pack(drawing, limit) catch legacy.GaveUp(_) { return }
+  expect_rules_kept(old_file, art, limit)
   expect pack(drawing, limit).tile_count() <= Legacy.unpack(old_file).tile_count
 }
 

@@ -22,19 +22,42 @@ pub fn numbered_shape(number: Int) -> Pixels {
   pixels
 }
 
-// The text of a drawing with these squares in one row. Each pin is a square and its tile number.
-pub fn text_of(squares: [Pixels], pins: [(Int, Int)] = []) -> Text {
-  var text = ""
-  for y in 0..8 {
-    for square in squares {
-      for x in 0..8 { text.add("{square[y * 8 + x]} ") }
-    }
+// A drawing as a test means it, which is what results are compared with. The squares are row by
+// row, and each pin is a square and its tile number.
+pub data Art { columns: Int, squares: List<Pixels>, pins: List<(Int, Int)> }
 
+fn Art.pixel_rows(self) -> List<List<u8>> {
+  var rows = List<List<u8>>()
+  for band in @squares.chunks(@columns) {
+    for y in 0..8 {
+      rows.push(band.flat_map(square => square[y * 8..y * 8 + 8].list()))
+    }
+  }
+
+  rows
+}
+
+pub fn Art.pixels(self) -> List<u8> { @pixel_rows().flatten() }
+
+pub fn Art.text(self) -> Text {
+  var text = ""
+  for row in @pixel_rows() {
+    for color in row { text.add("{color} ") }
     text.add("\n")
   }
 
-  for (square, tile) in pins { text.add("pin {tile} at {square},0\n") }
+  for (square, tile) in @pins {
+    text.add("pin {tile} at {square % @columns},{square / @columns}\n")
+  }
+
   text
+}
+
+pub fn Art.drawing(self) -> Drawing { drawing.parse(@text()) }
+
+// The text of a drawing with these squares in one row.
+pub fn text_of(squares: [Pixels], pins: [(Int, Int)] = []) -> Text {
+  Art { columns: squares.size, squares, pins }.text()
 }
 
 pub fn drawing_of(squares: [Pixels], pins: [(Int, Int)] = []) -> Drawing {
@@ -67,11 +90,15 @@ pub fn Sketch.pixels(self) -> Pixels {
 }
 
 pub type Sketches = List<(Sketch, FewPins?)> where it.size > 0
+pub type FewRows = Int where 1 <= it <= 5
 
-// A square whose pin has been used before is drawn like the earlier one, as pins require.
-pub fn drawing_from(sketches: Sketches) -> Drawing {
+// The sketches are repeated to fill the last row. A square whose pin has been used before is drawn
+// like the earlier one, as pins require.
+pub fn art_from(sketches: Sketches, rows: FewRows) -> Art {
+  columns = sketches.size.ceil_div(rows)
   var squares = List<Pixels>(), pins = List<(Int, Int)>(), pinned = Map<Int, Pixels>()
-  for square, (sketch, pin) in sketches {
+  for square in 0..columns * rows {
+    (sketch, pin) = sketches[square % sketches.size]
     if pin is some(tile) {
       pins.push((square, tile))
       squares.push(pinned.get_or_insert(tile, sketch.pixels()))
@@ -80,5 +107,5 @@ pub fn drawing_from(sketches: Sketches) -> Drawing {
     }
   }
 
-  drawing_of(squares, pins)
+  Art { columns, squares, pins }
 }
