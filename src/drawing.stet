@@ -4,13 +4,16 @@ import ./handheld { Extent, Pixels, TileNumber, area, side, transparent }
 import ./rules
 
 // Squares are numbered from 0, row by row.
-pub data Drawing {
-  columns: Extent,
-  rows: Extent,
-  pixels: List<u8>,             // These are color numbers, row by row.
-  pins: Map<Size, TileNumber>,  // The keys are squares.
-  top_lines: List<Int>,         // This is the line of the text on which each row of squares begins.
+pub type Drawing {
+  pub readonly columns: Extent,
+  pub readonly rows: Extent,
+  pub readonly pixels: List<u8>,  // These are color numbers, row by row.
+  pub readonly pins: Map<Size, TileNumber>,  // The keys are squares.
+  top_lines: List<Int>,  // This is the line of the text on which each row of squares begins.
 } where pixels.size == columns * rows * side * side
+  // Every pin is on a square that the drawing has, so none can be passed over.
+  claim every square, _ in @pins { square < @columns * @rows }
+  claim @top_lines.size == @rows
 
 pub fn Drawing.square_count(self) -> Size { @columns * @rows }
 
@@ -94,6 +97,10 @@ fn extent_of(pixel_count: Size) -> Extent? {
 }
 
 fn place_pins(pins: [Pin], columns: Extent, rows: Extent) -> Map<Size, TileNumber> {
+  claim if succeeds {
+    every square, _ in result { square < columns * rows }
+  }
+
   var placed = Map<Size, TileNumber>()
   for pin in pins {
     if pin.column >= columns or pin.row >= rows {
@@ -114,6 +121,8 @@ pub fn parse(text: [u8]) -> Drawing {
   var pixels = List<u8>(), pins = List<Pin>(), top_lines = List<Int>()
   var width = 0, height = 0, line = 0
   for written in (text.strip_prefix(byte_order_mark) else text).split('\n') {
+    invariant top_lines.size == height.ceil_div(side)
+
     line += 1
     content = written.cut('#').0.trim()
     if content.is_empty() { continue }

@@ -68,9 +68,7 @@ fn demand_of(drawing: Drawing, survey: Survey) -> Demand {
 pub spec fn pins_are_alike(drawing: Drawing) -> Bool {
   every first, pin in drawing.pins {
     every second, other_pin in drawing.pins {
-      if pin == other_pin and first < drawing.square_count() and second < drawing.square_count() {
-        drawing.square(first) == drawing.square(second)
-      }
+      if pin == other_pin { drawing.square(first) == drawing.square(second) }
     }
   }
 }

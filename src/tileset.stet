@@ -125,7 +125,7 @@ fn number_tiles(cuts: [Cut], pins: Map<Size, TileNumber>) -> List<TileNumber> {
 pub spec fn pins_agree(drawing: Drawing, plan: Plan) -> Bool {
   plan.choices.size == drawing.square_count() and every first, pin in drawing.pins {
     every second, other_pin in drawing.pins {
-      if pin == other_pin and first < plan.choices.size and second < plan.choices.size {
+      if pin == other_pin {
         plan.choices[first] == plan.choices[second] and every at in 0..area {
           rules.drawn(drawing, first, at) == rules.drawn(drawing, second, at)
         }
