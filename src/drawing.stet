@@ -2,6 +2,7 @@
 
 import ./handheld { Extent, Pixels, TileNumber, area, side, transparent }
 import ./rules
+import ./text_spec
 
 // Squares are numbered from 0, row by row.
 pub type Drawing {
@@ -58,11 +59,22 @@ pub fn Mistake.message(self) -> Text {
   }
 }
 
+type Index = Int where it >= 0
+
 // A pin as it's written, before the drawing's size is known.
-type Pin { line: Int, tile: TileNumber, column: Int, row: Int }
+type Pin { line: Int, tile: TileNumber, column: Index, row: Index }
+
+spec fn Pin.written(self) -> text_spec.Pin {
+  text_spec.Pin { tile: @tile, column: @column, row: @row }
+}
 
 // Reads what follows the word `pin`, as in "5 at 2,1 3,1".
 fn parse_pins(text: [u8], line: Int) -> List<Pin>? {
+  claim if result is some(pins) {
+    text_spec.is_pin_list(text.word_list())
+      and pins.map(pin => pin.written()) == text_spec.pins_in(text.word_list())
+  }
+
   words = text.words().list()
   if words.size < 3 or words[1] != "at" { return none }
   tile = try TileNumber.of(try words[0].parse_digits(10))
@@ -70,8 +82,8 @@ fn parse_pins(text: [u8], line: Int) -> List<Pin>? {
   var pins = List<Pin>()
   for word in words[2..] {
     (before, after) = word.cut(',')
-    column = try Int.of(try before.parse_digits(10))
-    row = try Int.of(try (try after).parse_digits(10))
+    column = try before.parse_digits(10)
+    row = try (try after).parse_digits(10)
     pins.push(Pin { line, tile, column, row })
   }
 
@@ -79,10 +91,21 @@ fn parse_pins(text: [u8], line: Int) -> List<Pin>? {
 }
 
 fn parse_color(word: [u8]) -> u8? {
+  claim if result is some(color) {
+    color == text_spec.color(word)
+  } else {
+    not (0 <= text_spec.color(word) <= 255)
+  }
+
   if word == "." { transparent } else { u8.of(try word.parse_digits(10)) }
 }
 
 fn parse_row(text: [u8], line: Int) -> List<u8> {
+  claim if succeeds {
+    result.size == text.word_list().size
+      and every x, word in text.word_list() { result[x] == text_spec.color(word) }
+  }
+
   var row = List<u8>()
   for word in text.words() {
     color = parse_color(word) else fail BadDrawing { line, mistake: :bad_color(row.size + 1) }
@@ -99,6 +122,15 @@ fn extent_of(pixel_count: Size) -> Extent? {
 fn place_pins(pins: [Pin], columns: Extent, rows: Extent) -> Map<Size, TileNumber> {
   claim if succeeds {
     every square, _ in result { square < columns * rows }
+  }
+
+  claim if succeeds {
+    result.size == pins.size and every at, pin in pins {
+      pin.column < columns
+        and pin.row < rows
+        and result.key_at(at) == pin.row * columns + pin.column
+        and result.value_at(at) == pin.tile
+    }
   }
 
   var placed = Map<Size, TileNumber>()
@@ -118,9 +150,20 @@ fn place_pins(pins: [Pin], columns: Extent, rows: Extent) -> Map<Size, TileNumbe
 const byte_order_mark = "\u{feff}"
 
 pub fn parse(text: [u8]) -> Drawing {
+  claim if succeeds { text_spec.describes(text, result) }
+
+  spec lines = text_spec.lines(text)
   var pixels = List<u8>(), pins = List<Pin>(), top_lines = List<Int>()
   var width = 0, height = 0, line = 0
   for written in (text.strip_prefix(byte_order_mark) else text).split('\n') {
+    invariant 0 <= line <= lines.size and _rest.remaining() == lines[line..]
+    invariant pins.map(pin => pin.written()) == text_spec.pins(lines[..line])
+    invariant every done in lines[..line] {
+      if text_spec.is_pin_line(done) { text_spec.is_pin_list(text_spec.pin_words(done)) }
+    }
+
+    invariant height == text_spec.rows(lines[..line]).size
+    invariant text_spec.holds_rows(pixels, width, text_spec.rows(lines[..line]))
     invariant top_lines.size == height.ceil_div(side)
 
     line += 1

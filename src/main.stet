@@ -11,6 +11,7 @@ import ./legacy { Legacy }
 import ./packer
 import ./report
 import ./rules
+import ./text_spec
 
 // Nothing is written but by `pack`, whose claims say what it saves.
 claim never uses files except [files.read, io.save]
@@ -47,6 +48,12 @@ table Trouble  | exit_code: u8 {
 type Failure { trouble: Trouble, message: Text }
 
 fn read_drawing(source: cli.File) -> Drawing {
+  claim if succeeds {
+    any io.read(path, _) returned text {
+      path == source.path() and text_spec.describes(text, result)
+    }
+  }
+
   drawing.parse(io.read(source.path())) catch drawing.BadDrawing(bad) {
     fail Failure { trouble: :bad_input, message: report.mistake("{source}", bad) }
   }
@@ -57,9 +64,11 @@ fn does_not_fit(source: cli.File, drawing: Drawing, why: packer.DoesNotFit) -> F
 }
 
 fn pack(source: cli.File, options: Pack) {
-  // It only saves a file that keeps the rules for the drawing that it read.
+  // It only saves a file that keeps the rules for what the drawing's text says.
   claim before io.save(_, saved) {
-    any read_drawing(_) returned art { rules.all_hold(saved, art, options.palettes) }
+    any read_drawing(from) returned art {
+      from == source and rules.all_hold(saved, art, options.palettes)
+    }
   }
 
   // The old unpacker has shown that drawing too.
