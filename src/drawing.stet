@@ -70,9 +70,9 @@ spec fn Pin.written(self) -> text_spec.Pin {
 
 // Reads what follows the word `pin`, as in "5 at 2,1 3,1".
 fn parse_pins(text: [u8], line: Int) -> List<Pin>? {
+  claim (result is not none) == text_spec.are_pins(text.word_list())
   claim if result is some(pins) {
-    text_spec.is_pin_list(text.word_list())
-      and pins.map(pin => pin.written()) == text_spec.pins_in(text.word_list())
+    pins.map(pin => pin.written()) == text_spec.pins_in(text.word_list())
   }
 
   words = text.words().list()
@@ -91,16 +91,14 @@ fn parse_pins(text: [u8], line: Int) -> List<Pin>? {
 }
 
 fn parse_color(word: [u8]) -> u8? {
-  claim if result is some(color) {
-    color == text_spec.color(word)
-  } else {
-    not (0 <= text_spec.color(word) <= 255)
-  }
+  claim (result is not none) == text_spec.is_color(word)
+  claim if result is some(color) { color == text_spec.color(word) }
 
   if word == "." { transparent } else { u8.of(try word.parse_digits(10)) }
 }
 
 fn parse_row(text: [u8], line: Int) -> List<u8> {
+  claim succeeds == every word in text.word_list() { text_spec.is_color(word) }
   claim if succeeds {
     result.size == text.word_list().size
       and every x, word in text.word_list() { result[x] == text_spec.color(word) }
@@ -120,6 +118,7 @@ fn extent_of(pixel_count: Size) -> Extent? {
 }
 
 fn place_pins(pins: [Pin], columns: Extent, rows: Extent) -> Map<Size, TileNumber> {
+  claim succeeds == text_spec.have_room(pins.map(pin => pin.written()), columns, rows)
   claim if succeeds {
     every square, _ in result { square < columns * rows }
   }
@@ -150,6 +149,8 @@ fn place_pins(pins: [Pin], columns: Extent, rows: Extent) -> Map<Size, TileNumbe
 const byte_order_mark = "\u{feff}"
 
 pub fn parse(text: [u8]) -> Drawing {
+  claim succeeds == text_spec.is_valid(text)
+  claim never panics
   claim if succeeds { text_spec.describes(text, result) }
 
   spec lines = text_spec.lines(text)
@@ -159,7 +160,7 @@ pub fn parse(text: [u8]) -> Drawing {
     invariant 0 <= line <= lines.size and _rest.remaining() == lines[line..]
     invariant pins.map(pin => pin.written()) == text_spec.pins(lines[..line])
     invariant every done in lines[..line] {
-      if text_spec.is_pin_line(done) { text_spec.is_pin_list(text_spec.pin_words(done)) }
+      if text_spec.is_pin_line(done) { text_spec.are_pins(text_spec.pin_words(done)) }
     }
 
     invariant height == text_spec.rows(lines[..line]).size
@@ -174,6 +175,9 @@ pub fn parse(text: [u8]) -> Drawing {
       continue
     }
 
+    prove text_spec.rows(lines)
+      == text_spec.rows(lines[..line - 1]) + [content.word_list()] + text_spec.rows(lines[line..])
+    prove text_spec.rows(lines)[height] == content.word_list()
     row = parse_row(content, line)
     if height == 0 { width = row.size }
     if row.size != width {

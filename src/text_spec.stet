@@ -67,7 +67,38 @@ pub spec fn has_pins(drawing: Drawing, written: [Pin]) -> Bool {
 pub spec fn describes(text: [u8], drawing: Drawing) -> Bool {
   holds_rows(drawing.pixels, drawing.columns * 8, rows(lines(text)))
     and has_pins(drawing, pins(lines(text)))
-    and every line in lines(text) {
-      if is_pin_line(line) { is_pin_list(pin_words(line)) }
+}
+
+pub spec fn is_color(word: [u8]) -> Bool { 0 <= color(word) <= 255 }
+
+pub spec fn is_side(pixel_count: Int) -> Bool {
+  pixel_count % 8 == 0 and 1 <= pixel_count / 8 <= 65_535
+}
+
+pub spec fn is_readable(pin: Pin) -> Bool {
+  0 <= pin.tile < 1024 and pin.column >= 0 and pin.row >= 0
+}
+
+pub spec fn are_pins(words: [List<u8>]) -> Bool {
+  is_pin_list(words) and every pin in pins_in(words) { is_readable(pin) }
+}
+
+// Each pin is inside the drawing, and no square has two.
+pub spec fn have_room(written: [Pin], columns: Int, rows: Int) -> Bool {
+  every pin in written { pin.column < columns and pin.row < rows }
+    and written.all_distinct(pin => (pin.column, pin.row))
+}
+
+// The text has no mistakes.
+pub spec fn is_valid(text: [u8]) -> Bool {
+  written = rows(lines(text))
+  is_side(written.size)
+    and is_side(written[0].size)
+    and every row in written {
+      row.size == written[0].size and every word in row { is_color(word) }
     }
+    and every line in lines(text) {
+      if is_pin_line(line) { are_pins(pin_words(line)) }
+    }
+    and have_room(pins(lines(text)), written[0].size / 8, written.size / 8)
 }
