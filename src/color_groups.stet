@@ -1,9 +1,15 @@
 // Decides which colors share a palette. Which slot each one gets is decided later.
 
-import ./handheld { PaletteCount, colors_per_palette }
+import ./handheld { PaletteCount, colors_per_palette, transparent }
 
-// Colors that have to be in one palette, with no repeats. A square's own are its *need*.
-pub type Colors = List<u8> where it.size <= colors_per_palette
+// Colors that have to be in one palette. A square's own are its *need*.
+pub type Colors = List<u8> where it.size <= colors_per_palette and are_different_colors(it)
+
+fn are_different_colors(colors: [u8]) -> Bool {
+  every at in 0..colors.size {
+    colors[at] != transparent and every earlier in 0..at { colors[earlier] != colors[at] }
+  }
+}
 
 pub fn holds(group: [u8], need: [u8]) -> Bool { need.all(color => group.has(color)) }
 

@@ -44,9 +44,16 @@ pub const blank_tile: Tile = [0; area]
 // The color in each slot. An unused slot is transparent too.
 pub type Palette = [u8; colors_per_palette + 1] where it[0] == transparent
 
+pub spec fn has_no_repeats(palette: Palette) -> Bool {
+  every slot in 0..4 {
+    palette[slot] == transparent or every earlier in 0..slot { palette[earlier] != palette[slot] }
+  }
+}
+
 // Puts the colors in the slots after the transparent one.
 pub fn palette_of(colors: [u8]) -> Palette {
   require colors.size <= colors_per_palette
+  claim every at in 0..colors_per_palette { result[at + 1] == (colors.get(at) else transparent) }
 
   var palette: Palette = [transparent; colors_per_palette + 1]
   for at, color in colors { palette[at + 1] = color }

@@ -9,15 +9,20 @@ fn expect_rules_kept(file: [u8], art: Art, limit: PaletteCount) {
   expect unpacked.columns == art.columns and unpacked.pixels == art.pixels()
   expect unpacked.palette_count <= limit
 
-  map = file.last_items(2 * art.squares.size)
+  for palette in file[12..12 + 4 * Int(unpacked.palette_count)].chunks(4) {
+    expect palette.all(color => color == 0 or palette.count(other => other == color) == 1)
+  }
+
+  entries =
+    file.last_items(2 * art.squares.size).chunks(2).map(pair => pair[0] + 256 * Int(pair[1]))
   pins = Map.of_pairs(art.pins)
-  pinned = Set.of(pins.values())
-  for square in 0..art.squares.size {
-    number = Int(map[2 * square]) + 256 * Int(map[2 * square + 1] % 4)
+  pinned = Map.of(art.pins, ((square, tile)) => (tile, entries[square]))
+  for square, entry in entries {
     if pins.get(square) is some(tile) {
-      expect number == tile
+      // It has its number, no flip, and the same palette as the others with that pin.
+      expect entry % 0x1000 == tile and pinned.get(tile) == entry
     } else {
-      expect not pinned.has(number)
+      expect not pinned.has(entry % 0x400)
     }
   }
 }

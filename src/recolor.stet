@@ -76,6 +76,7 @@ pub spec fn pins_are_alike(drawing: Drawing) -> Bool {
 // Some group has to hold each square's colors.
 pub fn plan(drawing: Drawing, groups: [Colors], limit: PaletteCount) -> Plan {
   claim result.palettes.size <= max(groups.size, limit)
+  claim every palette in result.palettes { handheld.has_no_repeats(palette) }
   claim if pins_are_alike(drawing) { tileset.pins_agree(drawing, result) }
 
   survey = survey_of(drawing)

@@ -49,9 +49,33 @@ pub spec fn keeps_pins(file: [u8], drawing: Drawing) -> Bool {
   }
 }
 
+// An animation's frames are drawn for one palette, so every square that shows them has to use it.
+pub spec fn gives_each_pin_one_palette(file: [u8], drawing: Drawing) -> Bool {
+  every first, pin in drawing.pins {
+    every second, other_pin in drawing.pins {
+      if pin == other_pin {
+        file_spec.palette_number(file, first) == file_spec.palette_number(file, second)
+      }
+    }
+  }
+}
+
+// Only 0, which is also what an unused slot holds, may be in a palette twice.
+pub spec fn repeats_no_color(file: [u8]) -> Bool {
+  every palette in 0..file_spec.palette_count(file) {
+    every slot in 0..4 {
+      color = file_spec.palette_color(file, palette, slot)
+      color == 0
+        or every earlier in 0..slot { file_spec.palette_color(file, palette, earlier) != color }
+    }
+  }
+}
+
 pub spec fn all_hold(file: [u8], drawing: Drawing, palette_limit: Int) -> Bool {
   shows_every_pixel(file, drawing)
     and fits_the_handheld(file, palette_limit)
     and reserves_slot_zero(file, drawing)
+    and repeats_no_color(file)
     and keeps_pins(file, drawing)
+    and gives_each_pin_one_palette(file, drawing)
 }

@@ -2,7 +2,7 @@
 // at a time for as long as that helps, so its answer is good, but not always the best.
 
 import ./color_groups { Colors, holds, union }
-import ./handheld { Palette, PaletteCount, palette_of, transparent }
+import ./handheld { Palette, PaletteCount, has_no_repeats, palette_of, transparent }
 import ./shapes { Coloring, arrangement_count, arrangements_in_any, fewest_arrangements }
 
 // What the palettes have to do.
@@ -46,6 +46,9 @@ const slot_orders = [[1, 2, 3], [1, 3, 2], [2, 1, 3], [2, 3, 1], [3, 1, 2], [3, 
 // What could take a palette's place: its colors, or just those that it has to keep, in any order
 // and with any need added that fits.
 fn Demand.replacements(self, palettes: [Palette], place: Size) -> Set<Palette> {
+  proved require place < palettes.size and has_no_repeats(palettes[place])
+  claim every palette in result { has_no_repeats(palette) }
+
   required = Set.of(@relying_on(palettes, place).flatten()).keys()
   present = palettes[place].filter(color => color != transparent)
 
@@ -63,6 +66,8 @@ fn Demand.replacements(self, palettes: [Palette], place: Size) -> Set<Palette> {
 }
 
 fn Demand.improve(self, edit palettes: List<Palette>) {
+  proved require every palette in palettes { has_no_repeats(palette) }
+  claim every palette in palettes { has_no_repeats(palette) }
   claim palettes.size == old palettes.size
 
   var best = @score(palettes)
@@ -88,6 +93,8 @@ fn Demand.improve(self, edit palettes: List<Palette>) {
 
 // Removes the palettes that neither hold a need alone nor save a tile.
 fn Demand.trim(self, edit palettes: List<Palette>) {
+  proved require every palette in palettes { has_no_repeats(palette) }
+  claim every palette in palettes { has_no_repeats(palette) }
   claim palettes.size <= old palettes.size
 
   tiles = @score(palettes).tiles
@@ -113,6 +120,7 @@ fn Demand.first_fit(self, limit: PaletteCount) -> List<Colors>? {
 // palettes, so that it never ends with more tiles than that does.
 pub fn arrange(demand: Demand, groups: [Colors], limit: PaletteCount) -> List<Palette> {
   claim result.size <= max(groups.size, limit)
+  claim every palette in result { has_no_repeats(palette) }
 
   var starts = [groups.list()].list()
   if demand.first_fit(limit) is some(old_groups) { starts.push(old_groups) }

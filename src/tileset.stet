@@ -139,11 +139,14 @@ pub spec fn is_faithful(background: Background, drawing: Drawing) -> Bool {
   background.is_complete()
     and background.columns == drawing.columns
     and background.rows == drawing.rows
+    and every palette in background.palettes { handheld.has_no_repeats(palette) }
     and every square, placement in background.map {
       placed = Cut { tile: background.tiles[placement.tile], flip: placement.flip }
       placed.shows(background.palettes[placement.palette], drawing, square)
         and if drawing.pins.get(square) is some(own) {
-          placement.tile == own and placement.flip == :as_is
+          placement.tile == own and placement.flip == :as_is and every other, pin in drawing.pins {
+            if pin == own { background.map[other].palette == placement.palette }
+          }
         } else {
           every _, pin in drawing.pins { placement.tile != pin }
         }
@@ -153,6 +156,7 @@ pub spec fn is_faithful(background: Background, drawing: Drawing) -> Bool {
 pub fn assemble(drawing: Drawing, plan: Plan) -> Background {
   proved require pins_agree(drawing, plan)
   proved require plan.palettes.size <= max_palettes
+  proved require every palette in plan.palettes { handheld.has_no_repeats(palette) }
   claim if succeeds {
     is_faithful(result, drawing) and result.palettes == plan.palettes
   }
