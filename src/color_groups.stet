@@ -1,6 +1,6 @@
 // Decides which colors share a palette. Which slot each one gets is decided later.
 
-import ./handheld { PaletteCount, colors_per_palette, transparent }
+import ./handheld { Palette, PaletteCount, colors_per_palette, transparent }
 
 // Colors that have to be in one palette. A square's own are its *need*.
 pub type Colors = List<u8> where it.size <= colors_per_palette and are_different_colors(it)
@@ -11,10 +11,34 @@ fn are_different_colors(colors: [u8]) -> Bool {
   }
 }
 
-pub fn holds(group: [u8], need: [u8]) -> Bool { need.all(color => group.has(color)) }
+pub spec fn is_within(need: [u8], group: [u8]) -> Bool {
+  every color in need { group.has(color) }
+}
+
+pub spec fn has_group(need: [u8], groups: [Colors]) -> Bool {
+  any group in groups { is_within(need, group) }
+}
+
+pub spec fn has_palette(need: [u8], palettes: [Palette]) -> Bool {
+  any palette in palettes { is_within(need, palette) }
+}
+
+pub spec fn serve(palettes: [Palette], needs: [Colors]) -> Bool {
+  every need in needs { has_palette(need, palettes) }
+}
+
+pub fn holds(group: [u8], need: [u8]) -> Bool {
+  claim result == is_within(need, group)
+
+  need.all(color => group.has(color))
+}
 
 // Returns none if the two together are too many for a palette.
 pub fn union(first: [u8], second: [u8]) -> Colors? {
+  claim if result is some(both) {
+    every color: u8 { both.has(color) == (first.has(color) or second.has(color)) }
+  }
+
   var both = first.list()
   for color in second { both.push_unique(color) }
   Colors.of(both)

@@ -1,7 +1,7 @@
 // Packs a drawing, or says which of its squares don't fit.
 
 import ./background { Background }
-import ./color_groups { Colors, holds }
+import ./color_groups { Colors, has_group, holds }
 import ./drawing { Drawing }
 import ./handheld { PaletteCount, TileNumber, colors_per_palette }
 import ./recolor
@@ -55,6 +55,10 @@ fn needs_by_popularity(colors: [List<u8>]) -> List<Colors> {
 }
 
 fn color_misfits(colors: [List<u8>], groups: [Colors]) -> List<Misfit> {
+  claim if result.is_empty() {
+    every own in colors { has_group(own, groups) }
+  }
+
   var misfits = List<Misfit>()
   for square, own in colors {
     if own.size > colors_per_palette {

@@ -1,7 +1,7 @@
 // Chooses the palettes, and each square's, so that recolored squares share tiles.
 
 import ./background { PaletteNumber }
-import ./color_groups { Colors, holds }
+import ./color_groups { Colors, has_group, has_palette, holds, is_within }
 import ./drawing { Drawing }
 import ./handheld { Palette, PaletteCount, Pixels, Tile, colors_in }
 import ./shapes { Coloring, arrangements_in, arrangements_in_any, fewest_arrangements }
@@ -53,6 +53,14 @@ fn choose_palettes(drawing: Drawing, survey: Survey, palettes: [Palette]) -> Lis
 }
 
 fn demand_of(drawing: Drawing, survey: Survey) -> Demand {
+  claim every need in result.needs {
+    any square in 0..drawing.square_count() { need == colors_in(drawing.square(square)) }
+  }
+
+  claim every square in 0..drawing.square_count() {
+    any need in result.needs { need == colors_in(drawing.square(square)) }
+  }
+
   var needs = Set<Colors>()
   for square in 0..drawing.square_count() { needs.add(colors_in(drawing.square(square))) }
 
@@ -73,8 +81,15 @@ pub spec fn pins_are_alike(drawing: Drawing) -> Bool {
   }
 }
 
-// Some group has to hold each square's colors.
 pub fn plan(drawing: Drawing, groups: [Colors], limit: PaletteCount) -> Plan {
+  proved require every square in 0..drawing.square_count() {
+    has_group(colors_in(drawing.square(square)), groups)
+  }
+
+  claim every square in 0..drawing.square_count() {
+    has_palette(colors_in(drawing.square(square)), result.palettes)
+  }
+
   claim result.palettes.size <= max(groups.size, limit)
   claim every palette in result.palettes { handheld.has_no_repeats(palette) }
   claim if pins_are_alike(drawing) { tileset.pins_agree(drawing, result) }

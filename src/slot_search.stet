@@ -1,7 +1,7 @@
 // Arranges the palettes so that as many squares as it can find share tiles. It changes one palette
 // at a time for as long as that helps, so its answer is good, but not always the best.
 
-import ./color_groups { Colors, holds, union }
+import ./color_groups { Colors, has_group, has_palette, holds, is_within, serve, union }
 import ./handheld { Palette, PaletteCount, has_no_repeats, palette_of, transparent }
 import ./shapes { Coloring, arrangement_count, arrangements_in_any, fewest_arrangements }
 
@@ -12,6 +12,11 @@ pub data Demand {
   // A family is the colorings of one shape, as places in that list. Its value is how many shapes
   // have it.
   families: Map<List<Size>, Int>,
+}
+
+// The search keeps this true at every step.
+pub spec fn Demand.is_met_by(self, palettes: [Palette]) -> Bool {
+  serve(palettes, @needs) and every palette in palettes { has_no_repeats(palette) }
 }
 
 // Lower is better, and the first field matters most. A straggler is a coloring that can't use its
@@ -36,6 +41,12 @@ fn Demand.score(self, palettes: [Palette]) -> Score {
 
 // The needs that only the palette at this place holds.
 fn Demand.relying_on(self, palettes: [Palette], place: Size) -> List<Colors> {
+  proved require place < palettes.size and serve(palettes, @needs)
+  claim every need in result { is_within(need, palettes[place]) }
+  claim every need in @needs {
+    result.has(need) or has_palette(need, palettes.without(place))
+  }
+
   @needs.filter(need => {
     holds(palettes[place], need) and palettes.count(palette => holds(palette, need)) == 1
   })
@@ -43,22 +54,37 @@ fn Demand.relying_on(self, palettes: [Palette], place: Size) -> List<Colors> {
 
 const slot_orders = [[1, 2, 3], [1, 3, 2], [2, 1, 3], [2, 3, 1], [3, 1, 2], [3, 2, 1]]
 
+// Every way to put these colors in a palette's slots.
+fn orders_of(colors: Colors) -> List<Palette> {
+  claim every palette in result { has_no_repeats(palette) and is_within(colors, palette) }
+
+  slots = palette_of(colors)
+  slot_orders.map(order => [transparent, slots[order[0]], slots[order[1]], slots[order[2]]])
+}
+
 // What could take a palette's place: its colors, or just those that it has to keep, in any order
 // and with any need added that fits.
 fn Demand.replacements(self, palettes: [Palette], place: Size) -> Set<Palette> {
-  proved require place < palettes.size and has_no_repeats(palettes[place])
-  claim every palette in result { has_no_repeats(palette) }
+  proved require place < palettes.size and @is_met_by(palettes)
+  claim every palette in result { @is_met_by(palettes.with_item_at(place, palette)) }
 
-  required = Set.of(@relying_on(palettes, place).flatten()).keys()
+  relying = @relying_on(palettes, place)
+  required = Set.of(relying.flatten()).keys()
   present = palettes[place].filter(color => color != transparent)
+  prove every need in relying { is_within(need, required) and is_within(need, present) }
 
   var found = Set<Palette>()
   for base in [present, required] {
+    invariant every palette in found {
+      has_no_repeats(palette) and every need in relying { is_within(need, palette) }
+    }
+
     for need in @needs {
-      colors = palette_of(union(base, need) else base)
-      for order in slot_orders {
-        found.add([transparent, colors[order[0]], colors[order[1]], colors[order[2]]])
+      invariant every palette in found {
+        has_no_repeats(palette) and every kept in relying { is_within(kept, palette) }
       }
+
+      found.extend(orders_of(union(base, need) else base))
     }
   }
 
@@ -66,8 +92,8 @@ fn Demand.replacements(self, palettes: [Palette], place: Size) -> Set<Palette> {
 }
 
 fn Demand.improve(self, edit palettes: List<Palette>) {
-  proved require every palette in palettes { has_no_repeats(palette) }
-  claim every palette in palettes { has_no_repeats(palette) }
+  proved require @is_met_by(palettes)
+  claim @is_met_by(palettes)
   claim palettes.size == old palettes.size
 
   var best = @score(palettes)
@@ -93,8 +119,8 @@ fn Demand.improve(self, edit palettes: List<Palette>) {
 
 // Removes the palettes that neither hold a need alone nor save a tile.
 fn Demand.trim(self, edit palettes: List<Palette>) {
-  proved require every palette in palettes { has_no_repeats(palette) }
-  claim every palette in palettes { has_no_repeats(palette) }
+  proved require @is_met_by(palettes)
+  claim @is_met_by(palettes)
   claim palettes.size <= old palettes.size
 
   tiles = @score(palettes).tiles
@@ -107,20 +133,27 @@ fn Demand.trim(self, edit palettes: List<Palette>) {
 
 // The palettes that the old packer makes, if it can.
 fn Demand.first_fit(self, limit: PaletteCount) -> List<Colors>? {
-  var groups = List.filled(limit, List<u8>())
-  for need in @needs {
-    place = try groups.find_where(group => union(group, need) is not none)
-    for color in need { groups[place].push_unique(color) }
+  claim if result is some(groups) {
+    groups.size == limit and every need in @needs { has_group(need, groups) }
   }
 
-  groups.map(group => Colors(group))
+  var groups: List<Colors> = List.filled(limit, [])
+  for at, need in @needs {
+    invariant groups.size == limit and every done in @needs[..at] { has_group(done, groups) }
+
+    place = try groups.find_where(group => union(group, need) is not none)
+    groups[place] = try union(groups[place], need)
+  }
+
+  groups
 }
 
-// Between them, `groups` have to hold every need. The search also starts from the old packer's
-// palettes, so that it never ends with more tiles than that does.
+// The search starts from `groups`, and also from the old packer's palettes, so that it never ends
+// with more tiles than that does.
 pub fn arrange(demand: Demand, groups: [Colors], limit: PaletteCount) -> List<Palette> {
+  proved require every need in demand.needs { has_group(need, groups) }
   claim result.size <= max(groups.size, limit)
-  claim every palette in result { has_no_repeats(palette) }
+  claim demand.is_met_by(result)
 
   var starts = [groups.list()].list()
   if demand.first_fit(limit) is some(old_groups) { starts.push(old_groups) }
@@ -133,6 +166,7 @@ pub fn arrange(demand: Demand, groups: [Colors], limit: PaletteCount) -> List<Pa
     palettes
   })
 
+  prove every palettes in results { palettes.size <= max(groups.size, limit) }
   results.min_by(palettes => (demand.score(palettes).tiles, palettes.size))
     else panic("there's at least one start")
 }
