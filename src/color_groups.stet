@@ -6,6 +6,8 @@ import ./handheld { Palette, PaletteCount, colors_per_palette, transparent }
 pub type Colors = List<u8> where it.size <= colors_per_palette and are_different_colors(it)
 
 fn are_different_colors(colors: [u8]) -> Bool {
+  claim result == (not colors.has(transparent) and colors.all_distinct(color => color))
+
   every at in 0..colors.size {
     colors[at] != transparent and every earlier in 0..at { colors[earlier] != colors[at] }
   }

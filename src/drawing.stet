@@ -23,6 +23,7 @@ pub fn Drawing.width(self) -> Size { @columns * side }
 pub fn Drawing.square(self, square: Size) -> Pixels {
   require square < @square_count()
   claim every at in 0..area { result[at] == rules.drawn(self, square, at) }
+  claim never panics
 
   left = square % @columns * side
   top = square / @columns * side

@@ -59,6 +59,8 @@ pub spec fn has_no_repeats(palette: Palette) -> Bool {
 // Puts the colors in the slots after the transparent one.
 pub fn palette_of(colors: [u8]) -> Palette {
   require colors.size <= colors_per_palette
+  claim every color in colors { result.has(color) }
+  claim if colors.all_distinct(color => color) { has_no_repeats(result) }
   claim every at in 0..colors_per_palette { result[at + 1] == (colors.get(at) else transparent) }
 
   var palette: Palette = [transparent; colors_per_palette + 1]
@@ -67,12 +69,15 @@ pub fn palette_of(colors: [u8]) -> Palette {
 }
 
 pub fn tile_of(pixels: Pixels, palette: Palette) -> Tile {
+  proved require every color in colors_in(pixels) { palette.has(color) }
+  claim never panics
   claim every at in 0..area {
     palette[result[at]] == pixels[at] and (result[at] == 0) == (pixels[at] == transparent)
   }
 
   var tile = blank_tile
   for at, color in pixels {
+    prove color == palette[0] or colors_in(pixels).has(color)
     tile[at] = Slot(palette.find(color) else panic("a square's palette holds all of its colors"))
   }
 

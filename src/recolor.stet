@@ -3,17 +3,66 @@
 import ./background { PaletteNumber }
 import ./color_groups { Colors, has_group, has_palette, holds, is_within }
 import ./drawing { Drawing }
-import ./handheld { Palette, PaletteCount, Pixels, Tile, colors_in }
-import ./shapes { Coloring, arrangements_in, arrangements_in_any, fewest_arrangements }
+import ./handheld { Palette, PaletteCount, Pixels, Tile, colors_in, max_palettes }
+import ./shapes {
+  Coloring, arrangements_in, arrangements_in_any, fewest_arrangements, is_coloring_of,
+}
 import ./slot_search { Demand }
-import ./tileset { Plan }
+import ./tileset { Plan, is_suited }
 
-// The squares that aren't pinned, by their shape and then by their coloring.
-type Survey = Map<Tile, Map<Coloring, List<Size>>>
+// The squares of one shape, by their coloring.
+type Colorings = Map<Coloring, List<Size>>
+
+// The squares that aren't pinned, by their shape.
+type Survey = Map<Tile, Colorings>
+
+spec fn are_colorings_of(colorings: Colorings, drawing: Drawing) -> Bool {
+  colorings.size > 0 and every coloring, squares in colorings {
+    squares.size > 0 and every square in squares {
+      square < drawing.square_count()
+        and is_coloring_of(coloring, colors_in(drawing.square(square)))
+    }
+  }
+}
+
+spec fn is_survey_of(survey: Survey, drawing: Drawing) -> Bool {
+  every _, colorings in survey { are_colorings_of(colorings, drawing) }
+}
+
+spec fn lists(survey: Survey, square: Int) -> Bool {
+  any _, colorings in survey {
+    any _, squares in colorings {
+      any each_square in squares { each_square == square }
+    }
+  }
+}
+
+spec fn has_few_colors(drawing: Drawing) -> Bool {
+  every square in 0..drawing.square_count() { colors_in(drawing.square(square)).size <= 3 }
+}
+
+spec fn suit(palettes: [Palette], drawing: Drawing) -> Bool {
+  every square in 0..drawing.square_count() {
+    has_palette(colors_in(drawing.square(square)), palettes)
+  }
+}
 
 fn survey_of(drawing: Drawing) -> Survey {
+  proved require has_few_colors(drawing)
+  claim is_survey_of(result, drawing)
+  claim every square in 0..drawing.square_count() {
+    drawing.pins.has(square) or lists(result, square)
+  }
+
+  claim result.values().sum(colorings => colorings.size) <= drawing.square_count()
+  claim never panics
+
   var survey: Survey = Map()
   for square in 0..drawing.square_count() {
+    invariant is_survey_of(survey, drawing)
+    invariant every done in 0..square { drawing.pins.has(done) or lists(survey, done) }
+    invariant survey.values().sum(colorings => colorings.size) <= square
+
     if drawing.pins.has(square) { continue }
     (shape, coloring) = shapes.shape_of(drawing.square(square))
     survey.get_or_insert(shape, Map()).get_or_insert(coloring, []).push(square)
@@ -23,24 +72,98 @@ fn survey_of(drawing: Drawing) -> Survey {
 }
 
 fn first_palette(palettes: [Palette], suits: fn(Palette) -> Bool) -> PaletteNumber {
+  claim result < palettes.size and suits(palettes[result])
+
   palettes.find_where(suits) else panic("some palette suits each square")
 }
 
 // This depends only on the pixels, so all the squares of one pin get the same palette.
 fn pinned_choice(pixels: Pixels, palettes: [Palette]) -> PaletteNumber {
+  proved require palettes.size <= max_palettes and has_palette(colors_in(pixels), palettes)
+  claim result < palettes.size and is_within(colors_in(pixels), palettes[result])
+  claim never panics
+
   colors = colors_in(pixels)
   first_palette(palettes, palette => holds(palette, colors))
 }
 
+// Gives the squares of one shape the palettes with which they take the fewest tiles.
+fn choose_for_shape(
+  drawing: ProofOnly<Drawing>,
+  colorings: Colorings,
+  palettes: [Palette],
+  edit choices: [PaletteNumber],
+) {
+  proved require are_colorings_of(colorings, drawing) and suit(palettes, drawing)
+  proved require palettes.size <= max_palettes and choices.size == drawing.square_count()
+  claim every square, choice in choices {
+    choice == (old choices)[square] or is_suited(drawing, square, palettes, choice)
+  }
+
+  claim every _, squares in colorings {
+    every square in squares { is_suited(drawing, square, palettes, choices[square]) }
+  }
+
+  claim never panics
+
+  prove every coloring, squares in colorings { arrangements_in_any(palettes, coloring) != 0 } by {
+    spec need = colors_in(drawing.square(squares[0]))
+    prove is_coloring_of(coloring, need) and has_palette(need, palettes)
+    shapes.has_an_arrangement(coloring, need, palettes)
+  }
+
+  kept = fewest_arrangements(colorings.map((own, _) => arrangements_in_any(palettes, own)))
+  prove every coloring, _ in colorings { (arrangements_in_any(palettes, coloring) & kept) != 0 }
+  for coloring, squares in colorings {
+    invariant every square, choice in choices {
+      choice == (old choices)[square] or is_suited(drawing, square, palettes, choice)
+    }
+
+    invariant every own, done in colorings {
+      _rest.has(own)
+        or every square in done { is_suited(drawing, square, palettes, choices[square]) }
+    }
+
+    choice = first_palette(palettes, palette => (arrangements_in(palette, coloring) & kept) != 0)
+    prove arrangements_in(palettes[choice], coloring) != 0
+    prove every square in squares { is_suited(drawing, square, palettes, choice) } by {
+      shapes.has_every_color(coloring, colors_in(drawing.square(square)), palettes[choice])
+    }
+
+    for square in squares { choices[square] = choice }
+  }
+}
+
 // No other choices would take fewer tiles with these palettes.
 fn choose_palettes(drawing: Drawing, survey: Survey, palettes: [Palette]) -> List<PaletteNumber> {
+  proved require is_survey_of(survey, drawing)
+    and suit(palettes, drawing)
+    and palettes.size <= max_palettes
+  proved require every square in 0..drawing.square_count() {
+    drawing.pins.has(square) or lists(survey, square)
+  }
+
+  claim tileset.are_suited(drawing, palettes, result)
+  claim if pins_are_alike(drawing) {
+    every first, pin in drawing.pins {
+      every second, other_pin in drawing.pins {
+        if pin == other_pin { result[first] == result[second] }
+      }
+    }
+  }
+
+  claim never panics
+
   var choices: List<PaletteNumber> = List.filled(drawing.square_count(), 0)
   for _, colorings in survey {
-    kept = fewest_arrangements(colorings.map((own, _) => arrangements_in_any(palettes, own)))
-    for coloring, squares in colorings {
-      choice = first_palette(palettes, palette => (arrangements_in(palette, coloring) & kept) != 0)
-      for square in squares { choices[square] = choice }
+    invariant choices.size == drawing.square_count()
+    invariant every shape, done in survey {
+      _rest.has(shape) or every _, squares in done {
+        every square in squares { is_suited(drawing, square, palettes, choices[square]) }
+      }
     }
+
+    choose_for_shape(proof_only(drawing), colorings, palettes, edit choices)
   }
 
   List.filled_by(choices.size, square => {
@@ -52,25 +175,70 @@ fn choose_palettes(drawing: Drawing, survey: Survey, palettes: [Palette]) -> Lis
   })
 }
 
-fn demand_of(drawing: Drawing, survey: Survey) -> Demand {
-  claim every need in result.needs {
+spec fn are_needs_of(needs: [Colors], drawing: Drawing) -> Bool {
+  every need in needs {
     any square in 0..drawing.square_count() { need == colors_in(drawing.square(square)) }
   }
+    and every square in 0..drawing.square_count() {
+      any need in needs { need == colors_in(drawing.square(square)) }
+    }
+}
 
-  claim every square in 0..drawing.square_count() {
-    any need in result.needs { need == colors_in(drawing.square(square)) }
-  }
+fn needs_of(drawing: Drawing) -> List<Colors> {
+  proved require has_few_colors(drawing)
+  claim are_needs_of(result, drawing)
+  claim never panics
 
   var needs = Set<Colors>()
   for square in 0..drawing.square_count() { needs.add(colors_in(drawing.square(square))) }
+  needs.keys()
+}
 
+// Returns the places of one shape's colorings, giving the next place to each that's new.
+fn family_of(colorings: Colorings, edit places: Map<Coloring, Size>) -> List<Size> {
+  proved require every _, place in places { place < places.size }
+  claim every _, place in places { place < places.size }
+  claim every coloring, _ in places { (old places).has(coloring) or colorings.has(coloring) }
+  claim places.size >= old places.size
+  claim result.size == colorings.size and every place in result { place < places.size }
+  claim never panics
+
+  var family = List<Size>()
+  for coloring, _ in colorings { family.push(places.get_or_insert(coloring, places.size)) }
+  family.sorted()
+}
+
+fn demand_of(drawing: Drawing, survey: Survey) -> Demand {
+  proved require is_survey_of(survey, drawing) and has_few_colors(drawing)
+  proved require survey.values().sum(colorings => colorings.size) <= drawing.square_count()
+  claim result.is_consistent() and are_needs_of(result.needs, drawing)
+  claim never panics
+
+  needs = needs_of(drawing)
   var places = Map<Coloring, Size>(), families = Map<List<Size>, Int>()
   for _, colorings in survey {
-    family = colorings.map((coloring, _) => Size(places.get_or_insert(coloring, places.size)))
-    families.increment(family.sorted())
+    invariant every coloring, place in places {
+      place < places.size and any need in needs { is_coloring_of(coloring, need) }
+    }
+
+    invariant every family, count in families {
+      count > 0 and family.size > 0 and every place in family { place < places.size }
+    }
+
+    invariant families.entry_list().sum(entry => entry.value * entry.key.size)
+        + _rest.entry_list().sum(entry => entry.value.size)
+      <= drawing.square_count()
+
+    prove every coloring, _ in colorings {
+      any need in needs { is_coloring_of(coloring, need) }
+    } by {
+      prove is_coloring_of(coloring, colors_in(drawing.square(colorings[coloring][0])))
+    }
+
+    families.increment(family_of(colorings, edit places))
   }
 
-  Demand { needs: needs.keys(), colorings: places.keys(), families }
+  Demand { needs, colorings: places.keys(), families }
 }
 
 pub spec fn pins_are_alike(drawing: Drawing) -> Bool {
@@ -86,13 +254,21 @@ pub fn plan(drawing: Drawing, groups: [Colors], limit: PaletteCount) -> Plan {
     has_group(colors_in(drawing.square(square)), groups)
   }
 
-  claim every square in 0..drawing.square_count() {
-    has_palette(colors_in(drawing.square(square)), result.palettes)
-  }
-
-  claim result.palettes.size <= max(groups.size, limit)
+  proved require groups.size <= limit
+  claim tileset.are_suited(drawing, result.palettes, result.choices)
+  claim never panics
+  claim result.palettes.size <= limit
   claim every palette in result.palettes { handheld.has_no_repeats(palette) }
   claim if pins_are_alike(drawing) { tileset.pins_agree(drawing, result) }
+
+  prove every square in 0..drawing.square_count() {
+    colors_in(drawing.square(square)).size <= 3
+  } by {
+    if groups.first_where(group => is_within(colors_in(drawing.square(square)), group))
+        is some(group) {
+      pigeonhole(colors_in(drawing.square(square)), color => color, group)
+    }
+  }
 
   survey = survey_of(drawing)
   palettes = slot_search.arrange(demand_of(drawing, survey), groups, limit)

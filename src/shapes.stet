@@ -5,22 +5,53 @@
 // standard way. Only squares of one shape can share a tile. They do if their palettes put the
 // shape's colors in the same slots, which is called an *arrangement*. There are only six of those.
 
-import ./color_groups { Colors }
-import ./handheld { Flip, Palette, Pixels, Tile, colors_in, palette_of, tile_of }
+import ./color_groups { Colors, has_palette, is_within }
+import ./handheld {
+  Flip, Palette, Pixels, Tile, area, colors_in, colors_per_palette, palette_of, tile_of,
+}
 
 // The colors that a square gives to its shape's 1, 2 and 3. A shape that's a flip of itself may
 // be read in several ways, so this lists them all.
 pub type Coloring = List<Colors>
 
-pub fn shape_of(pixels: Pixels) -> (Tile, Coloring) {
-  readings = Flip.all
-    .map(flip => {
-      turned = handheld.pixels_by(at => pixels[flip.source(at)])
-      colors: Colors = colors_in(turned)
-      (tile_of(turned, palette_of(colors)), colors)
-    })
-    .sorted()
+// Every way to read the shape has these colors, and no others.
+pub spec fn is_coloring_of(coloring: Coloring, colors: [u8]) -> Bool {
+  coloring.size > 0 and every own in coloring { is_within(own, colors) and is_within(colors, own) }
+}
 
+fn turn(pixels: Pixels, flip: Flip) -> Pixels {
+  claim is_within(result, pixels) and is_within(pixels, result)
+
+  turned = handheld.pixels_by(at => pixels[flip.source(at)])
+  prove every at in 0..area { turned[flip.source(at)] == pixels[at] }
+  turned
+}
+
+// Numbers a flipped square's colors as they first appear.
+fn reading(pixels: Pixels, flip: Flip) -> (Tile, Colors) {
+  proved require colors_in(pixels).size <= colors_per_palette
+  claim is_within(result.1, colors_in(pixels)) and is_within(colors_in(pixels), result.1)
+  claim never panics
+
+  turned = turn(pixels, flip)
+  prove is_within(colors_in(turned), colors_in(pixels))
+  prove every color in colors_in(pixels) { colors_in(turned).has(color) } by {
+    prove pixels.has(color)
+    prove turned.has(color)
+  }
+
+  proof pigeonhole(colors_in(turned), color => color, colors_in(pixels))
+  colors: Colors = colors_in(turned)
+  prove is_within(colors, palette_of(colors))
+  (tile_of(turned, palette_of(colors)), colors)
+}
+
+pub fn shape_of(pixels: Pixels) -> (Tile, Coloring) {
+  proved require colors_in(pixels).size <= colors_per_palette
+  claim is_coloring_of(result.1, colors_in(pixels))
+  claim never panics
+
+  readings = Flip.all.map(flip => reading(pixels, flip)).sorted()
   shape = readings[0].0
   var coloring = readings.filter(((tile, _)) => tile == shape).map(((_, colors)) => colors)
   coloring.dedup()
@@ -34,6 +65,9 @@ pub const arrangement_count = 6
 
 // Returns the empty set if the palette lacks a color.
 fn arrangement(colors: Colors, palette: Palette) -> Arrangements {
+  claim (result != 0) == is_within(colors, palette)
+  claim never panics
+
   var slots = [1, 0, 0]
   for at, color in colors { slots[at] = palette.find(color) else return 0 }
 
@@ -44,22 +78,52 @@ fn arrangement(colors: Colors, palette: Palette) -> Arrangements {
 }
 
 pub fn arrangements_in(palette: Palette, coloring: Coloring) -> Arrangements {
+  claim (result != 0) == any colors in coloring { is_within(colors, palette) }
+  claim never panics
+
   var found: Arrangements = 0
   for colors in coloring { found |= arrangement(colors, palette) }
   found
 }
 
 pub fn arrangements_in_any(palettes: [Palette], coloring: Coloring) -> Arrangements {
+  claim every set: Arrangements {
+    ((result & set) != 0)
+      == any palette in palettes { (arrangements_in(palette, coloring) & set) != 0 }
+  }
+
+  claim (result != 0) == any palette in palettes { arrangements_in(palette, coloring) != 0 }
+  claim never panics
+
   var found: Arrangements = 0
   for palette in palettes { found |= arrangements_in(palette, coloring) }
   found
 }
 
-const sets_by_size: List<u8> = List.filled_by(64, set => u8(set)).sorted_by(set => set.count_ones())
+pub proof fn has_an_arrangement(coloring: Coloring, need: [u8], palettes: [Palette]) {
+  require is_coloring_of(coloring, need) and has_palette(need, palettes)
+  claim arrangements_in_any(palettes, coloring) != 0
+
+  prove is_within(coloring[0], need)
+  prove has_palette(coloring[0], palettes)
+}
+
+pub proof fn has_every_color(coloring: Coloring, need: [u8], palette: Palette) {
+  require is_coloring_of(coloring, need) and arrangements_in(palette, coloring) != 0
+  claim is_within(need, palette)
+}
+
+const sets_by_size: List<Arrangements> =
+  List.filled_by(64, set => Arrangements(u8(set))).sorted_by(set => set.count_ones())
 
 // Takes what each coloring of one shape can use, and returns the fewest arrangements that serve
 // them all. Each of those is one tile.
 pub fn fewest_arrangements(usable: [Arrangements]) -> Arrangements {
+  proved require every own in usable { own != 0 }
+  claim every own in usable { (own & result) != 0 }
+  claim never panics
+
+  prove sets_by_size[63] == 63
   sets_by_size.first_where(set => usable.all(own => (own & set) != 0))
     else panic("some palette holds each square's colors")
 }

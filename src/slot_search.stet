@@ -14,6 +14,17 @@ pub data Demand {
   families: Map<List<Size>, Int>,
 }
 
+// Each coloring is that of a need, and the families count no more squares than a drawing can have.
+pub spec fn Demand.is_consistent(self) -> Bool {
+  every coloring in @colorings {
+    any need in @needs { shapes.is_coloring_of(coloring, need) }
+  }
+    and every family, shape_count in @families {
+      shape_count > 0 and family.size > 0 and every place in family { place < @colorings.size }
+    }
+    and @families.entry_list().sum(entry => entry.value * entry.key.size) <= 1 << 32
+}
+
 // The search keeps this true at every step.
 pub spec fn Demand.is_met_by(self, palettes: [Palette]) -> Bool {
   serve(palettes, @needs) and every palette in palettes { has_no_repeats(palette) }
@@ -26,9 +37,19 @@ data Score { tiles: Int, stragglers: Int }
 Score is Ordered
 
 fn Demand.score(self, palettes: [Palette]) -> Score {
+  proved require @is_consistent() and serve(palettes, @needs)
+  claim never panics
+
   by_coloring = @colorings.map(coloring => arrangements_in_any(palettes, coloring))
+  prove every own in by_coloring { own != 0 }
   var score = Score { tiles: 0, stragglers: 0 }
   for family, shape_count in @families {
+    invariant 0 <= score.tiles and 0 <= score.stragglers
+    invariant score.tiles + 8 * _rest.entry_list().sum(entry => entry.value * entry.key.size)
+      <= 8 << 32
+    invariant score.stragglers + _rest.entry_list().sum(entry => entry.value * entry.key.size)
+      <= 1 << 32
+
     usable = family.map(coloring => by_coloring[coloring])
     var most = 0
     for bit in 0..arrangement_count { most = max(most, usable.count(own => (own >> bit) & 1 == 1)) }
@@ -54,6 +75,17 @@ fn Demand.relying_on(self, palettes: [Palette], place: Size) -> List<Colors> {
 
 const slot_orders = [[1, 2, 3], [1, 3, 2], [2, 1, 3], [2, 3, 1], [3, 1, 2], [3, 2, 1]]
 
+fn colors_of(palette: Palette) -> Colors {
+  proved require has_no_repeats(palette)
+  claim every color: u8 {
+    result.has(color) == (color != transparent and palette.has(color))
+  }
+
+  claim never panics
+
+  palette.filter(color => color != transparent)
+}
+
 // Every way to put these colors in a palette's slots.
 fn orders_of(colors: Colors) -> List<Palette> {
   claim every palette in result { has_no_repeats(palette) and is_within(colors, palette) }
@@ -66,15 +98,18 @@ fn orders_of(colors: Colors) -> List<Palette> {
 // and with any need added that fits.
 fn Demand.replacements(self, palettes: [Palette], place: Size) -> Set<Palette> {
   proved require place < palettes.size and @is_met_by(palettes)
+  claim never panics
   claim every palette in result { @is_met_by(palettes.with_item_at(place, palette)) }
 
   relying = @relying_on(palettes, place)
+  present = colors_of(palettes[place])
   required = Set.of(relying.flatten()).keys()
-  present = palettes[place].filter(color => color != transparent)
   prove every need in relying { is_within(need, required) and is_within(need, present) }
+  prove is_within(required, present)
+  proof pigeonhole(required, color => color, present)
 
   var found = Set<Palette>()
-  for base in [present, required] {
+  for base in [present, Colors(required)] {
     invariant every palette in found {
       has_no_repeats(palette) and every need in relying { is_within(need, palette) }
     }
@@ -92,7 +127,8 @@ fn Demand.replacements(self, palettes: [Palette], place: Size) -> Set<Palette> {
 }
 
 fn Demand.improve(self, edit palettes: List<Palette>) {
-  proved require @is_met_by(palettes)
+  proved require @is_consistent() and @is_met_by(palettes)
+  claim never panics
   claim @is_met_by(palettes)
   claim palettes.size == old palettes.size
 
@@ -119,7 +155,8 @@ fn Demand.improve(self, edit palettes: List<Palette>) {
 
 // Removes the palettes that neither hold a need alone nor save a tile.
 fn Demand.trim(self, edit palettes: List<Palette>) {
-  proved require @is_met_by(palettes)
+  proved require @is_consistent() and @is_met_by(palettes)
+  claim never panics
   claim @is_met_by(palettes)
   claim palettes.size <= old palettes.size
 
@@ -148,25 +185,35 @@ fn Demand.first_fit(self, limit: PaletteCount) -> List<Colors>? {
   groups
 }
 
+// Returns the best palettes that the search reaches from these groups.
+fn Demand.search_from(self, groups: [Colors], limit: PaletteCount) -> List<Palette> {
+  proved require @is_consistent()
+    and groups.size <= limit
+    and every need in @needs { has_group(need, groups) }
+  claim @is_met_by(result) and result.size <= limit
+  claim never panics
+
+  var palettes = groups.map(group => palette_of(group))
+  palettes.grow_to(limit, palette_of([]))
+  prove every at, group in groups {
+    is_within(group, palettes[at]) and has_no_repeats(palettes[at])
+  }
+
+  @improve(edit palettes)
+  @trim(edit palettes)
+  palettes
+}
+
 // The search starts from `groups`, and also from the old packer's palettes, so that it never ends
 // with more tiles than that does.
 pub fn arrange(demand: Demand, groups: [Colors], limit: PaletteCount) -> List<Palette> {
+  proved require demand.is_consistent() and groups.size <= limit
   proved require every need in demand.needs { has_group(need, groups) }
-  claim result.size <= max(groups.size, limit)
-  claim demand.is_met_by(result)
+  claim demand.is_met_by(result) and result.size <= limit
+  claim never panics
 
-  var starts = [groups.list()].list()
-  if demand.first_fit(limit) is some(old_groups) { starts.push(old_groups) }
-
-  results = starts.map(start => {
-    var palettes = start.map(group => palette_of(group))
-    palettes.grow_to(limit, palette_of([]))
-    demand.improve(edit palettes)
-    demand.trim(edit palettes)
-    palettes
-  })
-
-  prove every palettes in results { palettes.size <= max(groups.size, limit) }
-  results.min_by(palettes => (demand.score(palettes).tiles, palettes.size))
-    else panic("there's at least one start")
+  own = demand.search_from(groups, limit)
+  other = demand.search_from(demand.first_fit(limit) else return own, limit)
+  is_better = (demand.score(other).tiles, other.size) < (demand.score(own).tiles, own.size)
+  if is_better { other } else { own }
 }

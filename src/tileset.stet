@@ -1,15 +1,28 @@
 // Turns squares into numbered tiles, once each square's palette has been chosen.
 
 import ./background { Background, PaletteNumber, Placement }
+import ./color_groups { is_within }
 import ./drawing { Drawing }
 import ./file_spec
 import ./handheld {
-  Flip, Palette, Tile, TileNumber, area, flipped, max_palettes, max_tiles, tile_of,
+  Flip, Palette, Tile, TileNumber, area, colors_in, flipped, max_palettes, max_tiles, tile_of,
 }
 import ./rules
 
 // The palettes, and the one that each square is drawn through.
 pub data Plan { palettes: List<Palette>, choices: List<PaletteNumber> }
+
+// The chosen palette has all of the square's colors.
+pub spec fn is_suited(drawing: Drawing, square: Int, palettes: [Palette], choice: Int) -> Bool {
+  0 <= square < drawing.square_count()
+    and 0 <= choice < palettes.size
+    and is_within(colors_in(drawing.square(square)), palettes[choice])
+}
+
+pub spec fn are_suited(drawing: Drawing, palettes: [Palette], choices: [PaletteNumber]) -> Bool {
+  choices.size == drawing.square_count()
+    and every square, choice in choices { is_suited(drawing, square, palettes, choice) }
+}
 
 // `squares` are the ones to give up so that the rest fit.
 pub data OutOfTiles { squares: List<Size> }
@@ -42,7 +55,9 @@ fn shareable(tile: Tile) -> Cut {
 
 // A pinned tile is stored as it was drawn, so that an animation's frames can be too.
 fn cut(drawing: Drawing, plan: Plan, square: Size) -> Cut {
-  claim square < plan.choices.size and plan.choices[square] < plan.palettes.size
+  proved require square < drawing.square_count()
+    and are_suited(drawing, plan.palettes, plan.choices)
+  claim never panics
   claim result.shows(plan.palettes[plan.choices[square]], drawing, square)
   claim if drawing.pins.has(square) { result.flip == :as_is }
 
@@ -154,7 +169,7 @@ pub spec fn is_faithful(background: Background, drawing: Drawing) -> Bool {
 }
 
 pub fn assemble(drawing: Drawing, plan: Plan) -> Background {
-  proved require pins_agree(drawing, plan)
+  proved require pins_agree(drawing, plan) and are_suited(drawing, plan.palettes, plan.choices)
   proved require plan.palettes.size <= max_palettes
   proved require every palette in plan.palettes { handheld.has_no_repeats(palette) }
   claim if succeeds {
