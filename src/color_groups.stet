@@ -1,4 +1,5 @@
 // Decides which colors share a palette. Which slot each one gets is decided later.
+part proofs/color_groups
 
 import ./handheld { Palette, PaletteCount, colors_per_palette, transparent }
 
@@ -95,19 +96,70 @@ fn search(needs: [Colors], room: Size) -> List<Colors>? {
   none
 }
 
-// No grouping takes fewer slots than this, since a color meets at most two others in each palette.
-fn fewest_slots(needs: [Colors]) -> Int {
+spec fn are_meetings(met: Map<u8, List<u8>>, needs: [Colors]) -> Bool {
+  every color, others in met {
+    any need in needs { need.has(color) }
+      and others.all_distinct(other => other)
+      and every other in others {
+        other != color and any need in needs { need.has(color) and need.has(other) }
+      }
+  }
+}
+
+// For each color, the others that it has to share a palette with.
+fn meetings(needs: [Colors]) -> Map<u8, List<u8>> {
+  claim are_meetings(result, needs)
+
   var met = Map<u8, List<u8>>()
   for need in needs {
+    invariant are_meetings(met, needs)
+
     for color in need {
+      invariant are_meetings(met, needs)
+
       edit others = met.get_or_insert(color, [])
       for other in need {
+        invariant others.all_distinct(known => known)
+        invariant every known in others {
+          known != color and any shared in needs { shared.has(color) and shared.has(known) }
+        }
+
         if other != color { others.push_unique(other) }
       }
     }
   }
 
-  met.map((_, others) => max(others.size.ceil_div(colors_per_palette - 1), 1)).sum()
+  met
+}
+
+spec fn slots_to_meet(count: Int) -> Int { max((count + 1) / 2, 1) }
+
+// No grouping takes fewer slots than this, since a color meets at most two others in each palette.
+fn fewest_slots(needs: [Colors]) -> Int {
+  claim every palettes: List<Palette> {
+    if serve(palettes, needs) { result <= 3 * palettes.size }
+  }
+
+  claim never panics
+
+  met = meetings(needs)
+  var slots = 0
+  for _, others in met {
+    invariant slots + _rest.entry_list().sum(entry => slots_to_meet(entry.value.size))
+      == met.entry_list().sum(entry => slots_to_meet(entry.value.size))
+    invariant 0 <= slots <= 256 * (met.size - _rest.size())
+
+    proof pigeonhole_in_range(others, other => Int(other), 0, 256)
+    slots += max(others.size.ceil_div(colors_per_palette - 1), 1)
+  }
+
+  prove every palettes: List<Palette> {
+    if serve(palettes, needs) { slots <= 3 * palettes.size }
+  } by {
+    slots_are_needed(met, needs, palettes)
+  }
+
+  slots
 }
 
 // The groups that are worth trying for the largest need.
