@@ -1,7 +1,7 @@
 // Decides which colors share a palette. Which slot each one gets is decided later.
 part proofs/color_groups
 
-import ./handheld { Palette, PaletteCount, colors_per_palette, transparent }
+import ./handheld { Palette, PaletteCount, colors_per_palette, max_palettes, transparent }
 
 // Colors that have to be in one palette. A square's own are its *need*.
 pub type Colors = List<u8> where it.size <= colors_per_palette and are_different_colors(it)
@@ -30,6 +30,11 @@ pub spec fn serve(palettes: [Palette], needs: [Colors]) -> Bool {
   every need in needs { has_palette(need, palettes) }
 }
 
+// Some choice of no more than `room` palettes holds every need.
+pub spec fn fit_in(needs: [Colors], room: Int) -> Bool {
+  any palettes: List<Palette> { palettes.size <= room and serve(palettes, needs) }
+}
+
 pub fn holds(group: [u8], need: [u8]) -> Bool {
   claim result == is_within(need, group)
 
@@ -37,13 +42,29 @@ pub fn holds(group: [u8], need: [u8]) -> Bool {
 }
 
 // Returns none if the two together are too many for a palette.
-pub fn union(first: [u8], second: [u8]) -> Colors? {
+pub fn union(first: Colors, second: Colors) -> Colors? {
+  claim if result is some(both) {
+    both.size >= first.size and (both.size == first.size) == is_within(second, first)
+  }
+
+  claim if result is none {
+    first.size + second.size > 3 and every palette: Palette {
+      not (is_within(first, palette) and is_within(second, palette))
+    }
+  }
+
   claim if result is some(both) {
     every color: u8 { both.has(color) == (first.has(color) or second.has(color)) }
   }
 
   var both = first.list()
   for color in second { both.push_unique(color) }
+  prove every palette: Palette {
+    if is_within(both, palette) { both.size <= 3 }
+  } by {
+    pigeonhole(both, color => color, palette[1..])
+  }
+
   Colors.of(both)
 }
 
@@ -51,9 +72,18 @@ pub fn union(first: [u8], second: [u8]) -> Colors? {
 // and one is left out only if there's no way to hold it along with the earlier ones that were kept.
 pub fn choose(needs: [Colors], limit: PaletteCount) -> List<Colors> {
   claim result.size <= limit
+  claim if fit_in(needs, limit) {
+    every need in needs { has_group(need, result) }
+  }
+
+  claim never panics except ["deep recursion"]
 
   var groups: List<Colors> = [[]], kept = List<Colors>(), refused = Set<(List<u8>, Size)>()
-  for need in needs {
+  for at, need in needs {
+    invariant groups.size <= limit
+    invariant every held in kept { has_group(held, groups) and needs.has(held) }
+    invariant if fit_in(needs, limit) { refused.is_empty() and kept == needs[..at] }
+
     if not groups.any(group => holds(group, need)) {
       // One color that no group has is as hard to fit as another, so a search needn't be repeated
       // for each. This keeps a drawing with thousands of needs quick.
@@ -76,19 +106,49 @@ pub fn choose(needs: [Colors], limit: PaletteCount) -> List<Colors> {
   groups
 }
 
-fn without_subsets(needs: [Colors]) -> List<Colors> {
-  needs.filter(need => not needs.any(other => other.size > need.size and holds(other, need)))
+spec fn is_single(color: u8, needs: [Colors]) -> Bool {
+  any need in needs { need.size == 1 and need[0] == color }
 }
 
-// Finds at most `room` groups that hold all the needs, if there are any. No need is part of
-// another.
+// A need of one color has that color to itself.
+spec fn keeps_singles_apart(needs: [Colors]) -> Bool {
+  every single in needs {
+    every need in needs {
+      if single.size == 1 and need.has(single[0]) { need.size == 1 }
+    }
+  }
+}
+
+fn without_subsets(needs: [Colors]) -> List<Colors> {
+  claim keeps_singles_apart(result)
+  claim every need in result { needs.has(need) }
+  claim every need in needs { has_group(need, result) }
+
+  largest =
+    needs.filter(need => not needs.any(other => other.size > need.size and holds(other, need)))
+  prove every need in needs { need.size < 3 or has_group(need, largest) }
+  prove every need in needs { need.size < 2 or has_group(need, largest) }
+  prove every need in needs { need.size < 1 or has_group(need, largest) }
+  largest
+}
+
+// Finds at most `room` groups that hold all the needs, if there are any.
 fn search(needs: [Colors], room: Size) -> List<Colors>? {
-  claim if result is some(groups) { groups.size <= room }
+  proved require keeps_singles_apart(needs) and room <= max_palettes
+  claim if result is some(groups) {
+    groups.size <= room and every need in needs { has_group(need, groups) }
+  }
+
+  claim if result is none { not fit_in(needs, room) }
+  claim never panics except ["deep recursion"]
 
   largest = needs.max_by(need => need.size) else return []
   if room == 0 or fewest_slots(needs) > room * colors_per_palette { return none }
 
-  for group in groups_around(largest, needs) {
+  groups = groups_around(largest, needs)
+  for at, group in groups {
+    invariant every tried in groups[..at] { not can_begin_with(tried, needs, room) }
+
     rest = needs.filter(need => not holds(group, need))
     if search(rest, room - 1) is some(others) { return [group] + others }
   }
@@ -162,21 +222,87 @@ fn fewest_slots(needs: [Colors]) -> Int {
   slots
 }
 
-// The groups that are worth trying for the largest need.
-fn groups_around(largest: Colors, needs: [Colors]) -> List<Colors> {
-  // A need of one color has that color to itself, so any such need fills a slot as well as another.
-  var filled = copy largest
-  for need in needs {
+spec fn is_filled_out(filled: Colors, largest: Colors, needs: [Colors]) -> Bool {
+  is_within(largest, filled)
+    and every color in filled { largest.has(color) or is_single(color, needs) }
+    and (filled.size == 3 or every need in needs { need.size != 1 or is_within(need, filled) })
+}
+
+// A need of one color has that color to itself, so any such need fills a slot as well as another.
+fn fill_out(largest: Colors, needs: [Colors]) -> Colors {
+  claim is_filled_out(result, largest, needs)
+  claim result.size > largest.size or is_within(result, largest)
+
+  var filled: Colors = copy largest
+  for at, need in needs {
+    invariant is_filled_out(filled, largest, needs[..at])
+    invariant filled.size > largest.size
+      or (filled.size == largest.size and is_within(filled, largest))
+
     if need.size == 1 and union(filled, need) is some(grown) { filled = grown }
   }
 
+  filled
+}
+
+// If a palette has the largest need and another of several colors, one of the groups is that
+// palette.
+spec fn has_each_union(groups: [Colors], largest: Colors, needs: [Colors]) -> Bool {
+  every need in needs {
+    every palette: Palette {
+      if need.size > 1
+          and not is_within(need, largest)
+          and is_within(need, palette)
+          and is_within(largest, palette) {
+        any group in groups { group.size == 3 and is_within(group, palette) }
+      }
+    }
+  }
+}
+
+// With this group as one of `room` palettes, the others can hold the needs that it doesn't.
+spec fn can_begin_with(group: Colors, needs: [Colors], room: Int) -> Bool {
+  any others: List<Palette> {
+    others.size < room
+      and every need in needs { is_within(need, group) or has_palette(need, others) }
+  }
+}
+
+// The groups that are worth trying for the largest need.
+fn groups_around(largest: Colors, needs: [Colors]) -> List<Colors> {
+  proved require keeps_singles_apart(needs)
+    and needs.has(largest)
+    and every need in needs { need.size <= largest.size }
+  claim every room in 0..=max_palettes {
+    if fit_in(needs, room) {
+      any group in result { can_begin_with(group, needs, room) }
+    }
+  }
+
   var groups = List<Colors>()
-  for need in needs {
+  for at, need in needs {
+    invariant has_each_union(groups, largest, needs[..at])
+    invariant every group in groups { is_within(largest, group) }
+
     if need.size > 1 and union(largest, need) is some(grown) and grown.size > largest.size {
       groups.push_unique(grown)
     }
   }
 
+  filled = fill_out(largest, needs)
+  spec filled_out = filled
   if groups.is_empty() or filled.size > largest.size { groups.push(filled) }
+  prove is_within(filled_out, groups[groups.size - 1])
+  prove has_each_union(groups, largest, needs)
+  prove every palettes: List<Palette> {
+    if palettes.size <= max_palettes and serve(palettes, needs) {
+      any group in groups { can_begin_with(group, needs, palettes.size) }
+    }
+  } by {
+    if palettes.find_where(palette => is_within(largest, palette)) is some(at) {
+      some_group_will_do(largest, filled_out, groups, needs, palettes, at)
+    }
+  }
+
   groups
 }

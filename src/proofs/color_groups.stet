@@ -64,3 +64,106 @@ proof fn slots_are_needed(met: Map<u8, List<u8>>, needs: [Colors], palettes: [Pa
   prove met.entry_list().sum(entry => slots_to_meet(entry.value.size))
     <= met.entry_list().sum(entry => slots_of(entry.key, palettes))
 }
+
+spec fn swap_color(color: u8, a: u8, b: u8) -> u8 {
+  if color == a { b } else if color == b { a } else { color }
+}
+
+spec fn swap_colors(palette: Palette, a: u8, b: u8) -> Palette {
+  claim if a != 0 and b != 0 {
+    every color: u8 { result.has(color) == palette.has(swap_color(color, a, b)) }
+  }
+
+  [0, swap_color(palette[1], a, b), swap_color(palette[2], a, b), swap_color(palette[3], a, b)]
+}
+
+// Two colors that are only ever used alone can trade places.
+proof fn singles_can_trade(needs: [Colors], palettes: [Palette], a: u8, b: u8) {
+  require keeps_singles_apart(needs) and is_single(a, needs) and is_single(b, needs)
+  require serve(palettes, needs)
+  claim serve(palettes.map(palette => swap_colors(palette, a, b)), needs)
+
+  traded = palettes.map(palette => swap_colors(palette, a, b))
+  prove a != 0 and b != 0
+  prove every need in needs { has_palette(need, traded) } by {
+    if need.has(a) or need.has(b) {
+      prove need.size == 1
+      other = swap_color(need[0], a, b)
+      prove any palette in palettes { palette.has(other) }
+      if palettes.find_where(palette => palette.has(other)) is some(at) {
+        prove is_within(need, traded[at])
+      }
+    } else if palettes.find_where(palette => is_within(need, palette)) is some(at) {
+      prove is_within(need, traded[at])
+    }
+  }
+}
+
+// A palette can give way to a group that holds all the needs that it does.
+proof fn can_give_way(group: Colors, needs: [Colors], palettes: [Palette], at: Int) {
+  require serve(palettes, needs) and 0 <= at < palettes.size <= max_palettes
+  require every need in needs {
+    if is_within(need, palettes[at]) { is_within(need, group) }
+  }
+
+  claim can_begin_with(group, needs, palettes.size)
+
+  others = palettes.without(at)
+  prove every need in needs { is_within(need, group) or has_palette(need, others) }
+}
+
+// Three colors leave no room in a palette for another.
+proof fn fills(group: Colors, palette: Palette) {
+  require group.size == 3 and is_within(group, palette)
+  claim every color in palette { color == 0 or group.has(color) }
+
+  prove palette.has(group[0]) and palette.has(group[1]) and palette.has(group[2])
+}
+
+// Whichever palette holds the largest need, one of the groups around it will do instead.
+proof fn some_group_will_do(
+  largest: Colors,
+  filled: Colors,
+  groups: [Colors],
+  needs: [Colors],
+  palettes: [Palette],
+  at: Int,
+) {
+  require keeps_singles_apart(needs) and every need in needs { need.size <= largest.size }
+  require is_filled_out(filled, largest, needs) and has_group(filled, groups)
+  require has_each_union(groups, largest, needs)
+  require serve(palettes, needs)
+    and 0 <= at < palettes.size <= max_palettes
+    and is_within(largest, palettes[at])
+  decreases filled.count(color => not palettes[at].has(color))
+  claim any group in groups { can_begin_with(group, needs, palettes.size) }
+
+  palette = palettes[at]
+  if needs.first_where(need => is_within(need, palette) and not is_within(need, filled))
+      is some(extra) {
+    if extra.size > 1 {
+      prove any group in groups { group.size == 3 and is_within(group, palette) }
+      if groups.first_where(group => group.size == 3 and is_within(group, palette)) is some(group) {
+        fills(group, palette)
+        can_give_way(group, needs, palettes, at)
+      }
+    } else {
+      prove extra.size == 1 and filled.size == 3
+      if filled.first_where(color => not palette.has(color)) is some(spare) {
+        singles_can_trade(needs, palettes, extra[0], spare)
+        traded = palettes.map(each_palette => swap_colors(each_palette, extra[0], spare))
+        prove every color in filled {
+          traded[at].has(color) == (color == spare or palette.has(color))
+        }
+
+        prove filled.count(color => not traded[at].has(color))
+          < filled.count(color => not palette.has(color))
+        some_group_will_do(largest, filled, groups, needs, traded, at)
+      } else {
+        fills(filled, palette)
+      }
+    }
+  } else if groups.first_where(group => is_within(filled, group)) is some(group) {
+    can_give_way(group, needs, palettes, at)
+  }
+}
