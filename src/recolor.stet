@@ -8,7 +8,7 @@ import ./shapes {
   Coloring, arrangements_in, arrangements_in_any, fewest_arrangements, is_coloring_of,
 }
 import ./slot_search { Demand }
-import ./tileset { Plan, is_suited }
+import ./tileset { Plan, is_suited, treats_alike }
 
 // The squares of one shape, by their coloring.
 type Colorings = Map<Coloring, List<Size>>
@@ -27,6 +27,17 @@ spec fn are_colorings_of(colorings: Colorings, drawing: Drawing) -> Bool {
 
 spec fn is_survey_of(survey: Survey, drawing: Drawing) -> Bool {
   every _, colorings in survey { are_colorings_of(colorings, drawing) }
+}
+
+// With each of its squares, the list has all those like it that aren't pinned.
+spec fn is_whole(squares: [Size], drawing: Drawing) -> Bool {
+  every square in squares {
+    square < drawing.square_count() and every other in 0..drawing.square_count() {
+      if not drawing.pins.has(other) and drawing.square(other) == drawing.square(square) {
+        squares.has(other)
+      }
+    }
+  }
 }
 
 spec fn lists(survey: Survey, square: Int) -> Bool {
@@ -50,6 +61,10 @@ spec fn suit(palettes: [Palette], drawing: Drawing) -> Bool {
 fn survey_of(drawing: Drawing) -> Survey {
   proved require has_few_colors(drawing)
   claim is_survey_of(result, drawing)
+  claim every _, colorings in result {
+    every _, squares in colorings { is_whole(squares, drawing) }
+  }
+
   claim every square in 0..drawing.square_count() {
     drawing.pins.has(square) or lists(result, square)
   }
@@ -61,6 +76,12 @@ fn survey_of(drawing: Drawing) -> Survey {
   for square in 0..drawing.square_count() {
     invariant is_survey_of(survey, drawing)
     invariant every done in 0..square { drawing.pins.has(done) or lists(survey, done) }
+    invariant every shape, colorings in survey {
+      every coloring, squares in colorings {
+        every listed in squares { shapes.shape_of(drawing.square(listed)) == (shape, coloring) }
+      }
+    }
+
     invariant survey.values().sum(colorings => colorings.size) <= square
 
     if drawing.pins.has(square) { continue }
@@ -87,6 +108,17 @@ fn pinned_choice(pixels: Pixels, palettes: [Palette]) -> PaletteNumber {
   first_palette(palettes, palette => holds(palette, colors))
 }
 
+fn assign(squares: [Size], choice: PaletteNumber, edit choices: [PaletteNumber]) {
+  proved require every square in squares { square < choices.size }
+  claim every square in 0..choices.size {
+    choices[square] == if squares.has(square) { choice } else { (old choices)[square] }
+  }
+
+  claim never panics
+
+  for square in squares { choices[square] = choice }
+}
+
 // Gives the squares of one shape the palettes with which they take the fewest tiles.
 fn choose_for_shape(
   drawing: ProofOnly<Drawing>,
@@ -96,6 +128,9 @@ fn choose_for_shape(
 ) {
   proved require are_colorings_of(colorings, drawing) and suit(palettes, drawing)
   proved require palettes.size <= max_palettes and choices.size == drawing.square_count()
+  proved require treats_alike(drawing, choices)
+    and every _, squares in colorings { is_whole(squares, drawing) }
+  claim treats_alike(drawing, choices)
   claim every square, choice in choices {
     choice == (old choices)[square] or is_suited(drawing, square, palettes, choice)
   }
@@ -115,6 +150,7 @@ fn choose_for_shape(
   kept = fewest_arrangements(colorings.map((own, _) => arrangements_in_any(palettes, own)))
   prove every coloring, _ in colorings { (arrangements_in_any(palettes, coloring) & kept) != 0 }
   for coloring, squares in colorings {
+    invariant treats_alike(drawing, choices)
     invariant every square, choice in choices {
       choice == (old choices)[square] or is_suited(drawing, square, palettes, choice)
     }
@@ -130,7 +166,7 @@ fn choose_for_shape(
       shapes.has_every_color(coloring, colors_in(drawing.square(square)), palettes[choice])
     }
 
-    for square in squares { choices[square] = choice }
+    assign(squares, choice, edit choices)
   }
 }
 
@@ -143,7 +179,11 @@ fn choose_palettes(drawing: Drawing, survey: Survey, palettes: [Palette]) -> Lis
     drawing.pins.has(square) or lists(survey, square)
   }
 
-  claim tileset.are_suited(drawing, palettes, result)
+  proved require every _, colorings in survey {
+    every _, squares in colorings { is_whole(squares, drawing) }
+  }
+
+  claim tileset.are_suited(drawing, palettes, result) and treats_alike(drawing, result)
   claim if pins_are_alike(drawing) {
     every first, pin in drawing.pins {
       every second, other_pin in drawing.pins {
@@ -156,7 +196,7 @@ fn choose_palettes(drawing: Drawing, survey: Survey, palettes: [Palette]) -> Lis
 
   var choices: List<PaletteNumber> = List.filled(drawing.square_count(), 0)
   for _, colorings in survey {
-    invariant choices.size == drawing.square_count()
+    invariant treats_alike(drawing, choices)
     invariant every shape, done in survey {
       _rest.has(shape) or every _, squares in done {
         every square in squares { is_suited(drawing, square, palettes, choices[square]) }
@@ -256,6 +296,7 @@ pub fn plan(drawing: Drawing, groups: [Colors], limit: PaletteCount) -> Plan {
 
   proved require groups.size <= limit
   claim tileset.are_suited(drawing, result.palettes, result.choices)
+  claim treats_alike(drawing, result.choices)
   claim never panics
   claim result.palettes.size <= limit
   claim every palette in result.palettes { handheld.has_no_repeats(palette) }

@@ -7,6 +7,7 @@ import ./file_spec
 import ./handheld {
   Flip, Palette, Tile, TileNumber, area, colors_in, flipped, max_palettes, max_tiles, tile_of,
 }
+import ./refusals
 import ./rules
 
 // The palettes, and the one that each square is drawn through.
@@ -74,23 +75,57 @@ fn free_numbers(pins: Map<Size, TileNumber>) -> List<TileNumber> {
     every earlier in 0..later { result[earlier] < result[later] }
   }
 
+  claim result.size == refusals.unpinned_numbers(pins)
+
   pinned = Set.of(pins.values())
   var free = List<TileNumber>()
   for number in 0..max_tiles {
+    invariant free.size
+      == range_list(0, number).count(each_number => not refusals.is_pinned(each_number, pins))
+
     if not pinned.has(number) { free.push(number) }
   }
 
   free
 }
 
+// None of these squares is pinned, and no two have the same tile.
+spec fn have_different_tiles(squares: [Size], cuts: [Cut], pins: Map<Size, TileNumber>) -> Bool {
+  every square in squares { square < cuts.size and not pins.has(square) }
+    and squares.all_distinct(square => cuts[square].tile)
+}
+
+spec fn need_more_tiles(cuts: [Cut], pins: Map<Size, TileNumber>, room: Int) -> Bool {
+  any squares: List<Size> {
+    squares.size > room and have_different_tiles(squares, cuts, pins)
+  }
+}
+
 // Blames the tiles that the fewest squares use, and of those the last to appear.
 fn out_of_tiles(cuts: [Cut], pins: Map<Size, TileNumber>, room: Size) -> OutOfTiles {
+  proved require need_more_tiles(cuts, pins, room)
+  claim result.squares.size > 0
+    and every square in result.squares { square < cuts.size and not pins.has(square) }
+  claim never panics
+
   var users = Map<Tile, List<Size>>()
   for square, each_cut in cuts {
+    invariant every done in 0..square { pins.has(done) or users.has(cuts[done].tile) }
+    invariant every _, squares in users {
+      squares.size > 0 and every user in squares { user < cuts.size and not pins.has(user) }
+    }
+
     if not pins.has(square) { users.get_or_insert(each_cut.tile, []).push(square) }
   }
 
+  prove every squares: List<Size> {
+    if have_different_tiles(squares, cuts, pins) { squares.size <= users.size }
+  } by {
+    pigeonhole(squares, square => cuts[square].tile, users.keys())
+  }
+
   by_use = users.values().sorted_by(squares => -squares.size)
+  prove by_use[room].size > 0
   OutOfTiles { squares: by_use[room..].flatten().sorted() }
 }
 
@@ -113,11 +148,22 @@ fn number_tiles(cuts: [Cut], pins: Map<Size, TileNumber>) -> List<TileNumber> {
     are_numbered(cuts, pins, result) and result.size == cuts.size
   }
 
+  claim if fails OutOfTiles(lost) {
+    need_more_tiles(cuts, pins, refusals.unpinned_numbers(pins))
+      and lost.squares.size > 0
+      and every square in lost.squares { square < cuts.size and not pins.has(square) }
+  }
+
+  claim never panics
+
   free = free_numbers(pins)
+  spec var firsts = List<Size>()
   var shared = Map<Tile, TileNumber>(), numbers = List<TileNumber>()
   for square, each_cut in cuts {
     invariant numbers.size == square and shared.size <= free.size
     invariant every at in 0..shared.size { shared.value_at(at) == free[at] }
+    invariant firsts.size == shared.size and have_different_tiles(firsts, cuts, pins)
+    invariant every first in firsts { shared.has(cuts[first].tile) }
     invariant every done, number in numbers {
       if pins.has(done) { number == pins[done] } else { shared.get(cuts[done].tile) == number }
     }
@@ -127,6 +173,8 @@ fn number_tiles(cuts: [Cut], pins: Map<Size, TileNumber>) -> List<TileNumber> {
     } else if shared.get(each_cut.tile) is some(number) {
       numbers.push(number)
     } else {
+      spec firsts = firsts + [square]
+      prove have_different_tiles(firsts, cuts, pins)
       number = free.get(shared.size) else fail out_of_tiles(cuts, pins, free.size)
       shared[each_cut.tile] = number
       numbers.push(number)
@@ -144,6 +192,19 @@ pub spec fn pins_agree(drawing: Drawing, plan: Plan) -> Bool {
         plan.choices[first] == plan.choices[second] and every at in 0..area {
           rules.drawn(drawing, first, at) == rules.drawn(drawing, second, at)
         }
+      }
+    }
+  }
+}
+
+// Squares that aren't pinned have the same palette if they're drawn alike.
+pub spec fn treats_alike(drawing: Drawing, choices: [PaletteNumber]) -> Bool {
+  choices.size == drawing.square_count() and every first in 0..choices.size {
+    every second in 0..choices.size {
+      if not drawing.pins.has(first)
+          and not drawing.pins.has(second)
+          and drawing.square(first) == drawing.square(second) {
+        choices[first] == choices[second]
       }
     }
   }
@@ -170,13 +231,40 @@ pub spec fn is_faithful(background: Background, drawing: Drawing) -> Bool {
 
 pub fn assemble(drawing: Drawing, plan: Plan) -> Background {
   proved require pins_agree(drawing, plan) and are_suited(drawing, plan.palettes, plan.choices)
+  proved require treats_alike(drawing, plan.choices)
   proved require plan.palettes.size <= max_palettes
   proved require every palette in plan.palettes { handheld.has_no_repeats(palette) }
   claim if succeeds {
     is_faithful(result, drawing) and result.palettes == plan.palettes
   }
 
+  claim if fails OutOfTiles(lost) {
+    refusals.has_too_many_squares(drawing)
+      and lost.squares.size > 0
+      and every square in lost.squares {
+        square < drawing.square_count() and not drawing.pins.has(square)
+      }
+  }
+
+  claim never panics
+
   cuts = List.filled_by(drawing.square_count(), square => cut(drawing, plan, square))
+  prove every first in 0..cuts.size {
+    every second in 0..cuts.size {
+      if not drawing.pins.has(first)
+          and not drawing.pins.has(second)
+          and drawing.square(first) == drawing.square(second) {
+        cuts[first].tile == cuts[second].tile
+      }
+    }
+  }
+
+  prove every squares: List<Size> {
+    if have_different_tiles(squares, cuts, drawing.pins) {
+      refusals.are_all_different(squares, drawing)
+    }
+  }
+
   numbers = number_tiles(cuts, drawing.pins)
   prove every first, number in numbers {
     every second in 0..numbers.size {

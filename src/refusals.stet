@@ -1,0 +1,34 @@
+// The only grounds on which a drawing may be refused, stated of its pixels and pins. Only claims
+// use these.
+
+import ./drawing { Drawing }
+import ./handheld { TileNumber }
+import ./rules { drawn }
+
+pub spec fn are_alike(drawing: Drawing, first: Int, second: Int) -> Bool {
+  every at in 0..64 { drawn(drawing, first, at) == drawn(drawing, second, at) }
+}
+
+pub spec fn is_pinned(number: Int, pins: Map<Size, TileNumber>) -> Bool {
+  any _, pin in pins { pin == number }
+}
+
+pub spec fn unpinned_numbers(pins: Map<Size, TileNumber>) -> Int {
+  range_list(0, 1024).count(number => not is_pinned(number, pins))
+}
+
+// None of these squares is pinned, and no two are alike.
+pub spec fn are_all_different(squares: [Size], drawing: Drawing) -> Bool {
+  every at, square in squares {
+    square < drawing.columns * drawing.rows
+      and not drawing.pins.has(square)
+      and every earlier in 0..at { not are_alike(drawing, squares[earlier], square) }
+  }
+}
+
+// There are more different squares than the pins leave numbers for.
+pub spec fn has_too_many_squares(drawing: Drawing) -> Bool {
+  any squares: List<Size> {
+    squares.size > unpinned_numbers(drawing.pins) and are_all_different(squares, drawing)
+  }
+}
