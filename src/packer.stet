@@ -1,10 +1,11 @@
 // Packs a drawing, or says which of its squares don't fit.
 
 import ./background { Background }
-import ./color_groups { Colors, has_group, holds }
+import ./color_groups { Colors, has_group, has_palette, holds, is_within }
 import ./drawing { Drawing }
-import ./handheld { PaletteCount, TileNumber, colors_per_palette }
+import ./handheld { Palette, PaletteCount, TileNumber, colors_in, colors_per_palette }
 import ./recolor
+import ./refusals
 import ./rules
 import ./tileset
 
@@ -19,7 +20,26 @@ pub data Misfit { square: Size, reason: Reason }
 // The misfits are in reading order.
 pub data DoesNotFit { misfits: List<Misfit> }
 
+// The square is in the drawing, and there's ground for the reason that's given.
+pub spec fn Misfit.is_fair(self, drawing: Drawing, limit: Int) -> Bool {
+  @square < drawing.columns * drawing.rows and match @reason {
+    :too_many_colors(_) => every palette: Palette {
+      not refusals.can_show(palette, drawing, @square)
+    }
+    :no_palette(_) => not refusals.colors_fit(drawing, limit, [])
+    :unlike_pinned(first, tile) => drawing.pins.get(@square) == tile
+      and drawing.pins.get(first) == tile
+      and not refusals.are_alike(drawing, @square, first)
+    :no_tile => not drawing.pins.has(@square) and refusals.has_too_many_squares(drawing)
+  }
+}
+
 fn pin_misfits(drawing: Drawing) -> List<Misfit> {
+  claim every misfit in result {
+    misfit.reason is :unlike_pinned(_, _) and misfit.is_fair(drawing, 0)
+  }
+
+  claim never panics
   claim if result.is_empty() { recolor.pins_are_alike(drawing) }
 
   var firsts = Map<TileNumber, Size>(), misfits = List<Misfit>()
@@ -32,7 +52,10 @@ fn pin_misfits(drawing: Drawing) -> List<Misfit> {
       }
     }
 
-    invariant every _, first in firsts { first < square }
+    invariant every pin, first in firsts { first < square and drawing.pins.get(first) == pin }
+    invariant every misfit in misfits {
+      misfit.reason is :unlike_pinned(_, _) and misfit.is_fair(drawing, 0)
+    }
 
     tile = drawing.pins.get(square) else continue
     first = firsts.get_or_insert(tile, square)
@@ -46,8 +69,20 @@ fn pin_misfits(drawing: Drawing) -> List<Misfit> {
 
 // The needs that most squares have come first, so that few squares are left without a palette.
 fn needs_by_popularity(colors: [List<u8>]) -> List<Colors> {
+  claim every need in result { colors.has(need) }
+  claim every own in colors {
+    if Colors.of(own) is some(need) { result.has(need) }
+  }
+
+  claim never panics
+
   var counts = Map<Colors, Int>()
-  for own in colors {
+  for at, own in colors {
+    invariant every need, count in counts { 0 < count <= at and colors.has(need) }
+    invariant every done in colors[..at] {
+      if Colors.of(done) is some(need) { counts.has(need) }
+    }
+
     if Colors.of(own) is some(need) { counts.increment(need) }
   }
 
@@ -55,8 +90,16 @@ fn needs_by_popularity(colors: [List<u8>]) -> List<Colors> {
 }
 
 fn color_misfits(colors: [List<u8>], groups: [Colors]) -> List<Misfit> {
-  claim if result.is_empty() {
-    every own in colors { has_group(own, groups) }
+  claim every square, own in colors {
+    has_group(own, groups) or any misfit in result { misfit.square == square }
+  }
+
+  claim every misfit in result {
+    misfit.square < colors.size and match misfit.reason {
+      :too_many_colors(own) => own == colors[misfit.square] and own.size > 3
+      :no_palette(own) => own == colors[misfit.square] and not has_group(own, groups)
+      :unlike_pinned(_, _) | :no_tile => false
+    }
   }
 
   var misfits = List<Misfit>()
@@ -71,19 +114,88 @@ fn color_misfits(colors: [List<u8>], groups: [Colors]) -> List<Misfit> {
   misfits
 }
 
+// Returns a square's colors in ascending order.
+fn need_of(drawing: Drawing, square: Size) -> List<u8> {
+  require square < drawing.square_count()
+  claim is_need_of(result, drawing, square)
+  claim is_within(colors_in(drawing.square(square)), result)
+  claim never panics
+
+  pixels = drawing.square(square)
+  need = colors_in(pixels).sorted()
+  prove every color: u8 { need.has(color) == (color != 0 and pixels.has(color)) }
+  prove every palette: Palette {
+    if is_within(need, palette) { refusals.can_show(palette, drawing, square) }
+  } by {
+    prove every at in 0..64 { palette.has(pixels[at]) } by {
+      prove pixels[at] == palette[0] or need.has(pixels[at])
+    }
+  }
+
+  prove every palette: Palette {
+    if is_within(need, palette) { need.size <= 3 }
+  } by {
+    pigeonhole(need, color => color, palette[1..])
+  }
+
+  need
+}
+
+spec fn is_need_of(need: [u8], drawing: Drawing, square: Int) -> Bool {
+  need.all_distinct(color => color) and not need.has(0) and every palette: Palette {
+    refusals.can_show(palette, drawing, square) == is_within(need, palette)
+      and (need.size <= 3 or not is_within(need, palette))
+  }
+}
+
+// Returns which colors share a palette, and the squares that are left without one.
+fn group_colors(drawing: Drawing, limit: PaletteCount) -> (List<Colors>, List<Misfit>) {
+  claim result.0.size <= limit
+  claim every misfit in result.1 { misfit.is_fair(drawing, limit) }
+  claim every square in 0..drawing.square_count() {
+    has_group(colors_in(drawing.square(square)), result.0)
+      or any misfit in result.1 { misfit.square == square }
+  }
+
+  claim never panics except ["deep recursion"]
+
+  colors = List.filled_by(drawing.square_count(), square => need_of(drawing, square))
+  prove every square, own in colors {
+    is_need_of(own, drawing, square) and is_within(colors_in(drawing.square(square)), own)
+  }
+
+  needs = needs_by_popularity(colors)
+  prove every palettes: List<Palette> {
+    if every square in 0..colors.size {
+      any palette in palettes { refusals.can_show(palette, drawing, square) }
+    } {
+      color_groups.serve(palettes, needs)
+    }
+  }
+
+  prove if refusals.colors_fit(drawing, limit, []) { color_groups.fit_in(needs, limit) }
+  groups = color_groups.choose(needs, limit)
+  misfits = color_misfits(colors, groups)
+  (groups, misfits)
+}
+
 // Tiles depend on palettes, so they're only counted once every square has one.
 pub fn pack(drawing: Drawing, limit: PaletteCount) -> Background {
   claim if succeeds {
     tileset.is_faithful(result, drawing) and result.palettes.size <= limit
   }
 
-  colors = List.filled_by(drawing.square_count(), square => {
-    handheld.colors_in(drawing.square(square)).sorted()
-  })
+  claim if refusals.has_to_pack(drawing, limit) { succeeds }
+  claim if fails DoesNotFit(why) {
+    why.misfits.size > 0 and every misfit in why.misfits { misfit.is_fair(drawing, limit) }
+  }
 
-  groups = color_groups.choose(needs_by_popularity(colors), limit)
-  misfits = color_misfits(colors, groups) + pin_misfits(drawing)
+  claim never panics except ["deep recursion"]
+
+  (groups, without_palettes) = group_colors(drawing, limit)
+  misfits = without_palettes + pin_misfits(drawing)
   if not misfits.is_empty() {
+    prove misfits[0].is_fair(drawing, limit)
     fail DoesNotFit { misfits: misfits.sorted_by(misfit => misfit.square) }
   }
 

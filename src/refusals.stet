@@ -2,11 +2,34 @@
 // use these.
 
 import ./drawing { Drawing }
-import ./handheld { TileNumber }
+import ./handheld { Palette, TileNumber }
 import ./rules { drawn }
+
+pub spec fn can_show(palette: Palette, drawing: Drawing, square: Int) -> Bool {
+  every at in 0..64 {
+    any color in palette { color == drawn(drawing, square, at) }
+  }
+}
+
+// Some choice of no more than `limit` palettes can show every square but those that are left out.
+pub spec fn colors_fit(drawing: Drawing, limit: Int, left_out: [Size]) -> Bool {
+  any palettes: List<Palette> {
+    palettes.size <= limit and every square in 0..drawing.columns * drawing.rows {
+      left_out.has(square) or any palette in palettes { can_show(palette, drawing, square) }
+    }
+  }
+}
 
 pub spec fn are_alike(drawing: Drawing, first: Int, second: Int) -> Bool {
   every at in 0..64 { drawn(drawing, first, at) == drawn(drawing, second, at) }
+}
+
+pub spec fn pins_are_alike(drawing: Drawing) -> Bool {
+  every first, pin in drawing.pins {
+    every second, other_pin in drawing.pins {
+      if pin == other_pin { are_alike(drawing, first, second) }
+    }
+  }
 }
 
 pub spec fn is_pinned(number: Int, pins: Map<Size, TileNumber>) -> Bool {
@@ -31,4 +54,8 @@ pub spec fn has_too_many_squares(drawing: Drawing) -> Bool {
   any squares: List<Size> {
     squares.size > unpinned_numbers(drawing.pins) and are_all_different(squares, drawing)
   }
+}
+
+pub spec fn has_to_pack(drawing: Drawing, limit: Int) -> Bool {
+  colors_fit(drawing, limit, []) and pins_are_alike(drawing) and not has_too_many_squares(drawing)
 }
