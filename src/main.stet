@@ -9,6 +9,7 @@ import ./drawing { Drawing }
 import ./handheld { PaletteCount, max_palettes }
 import ./legacy { Legacy }
 import ./packer
+import ./refusals
 import ./report
 import ./rules
 import ./text_spec
@@ -76,6 +77,16 @@ fn pack(source: cli.File, options: Pack) {
     any read_drawing(_) returned art {
       any Legacy.unpack(checked) returned shown { checked == saved and shown.pixels == art.pixels }
     }
+  }
+
+  // It only succeeds once it has saved, and saves only where it was told to.
+  claim if succeeds { io.save returned _ }
+  claim before io.save(path, _) { path == options.out.path() }
+
+  // It never says that a drawing doesn't fit if it has to pack, and then it leaves the file alone.
+  claim if fails Failure { trouble: :does_not_fit, .. } {
+    io.save never called
+      and any read_drawing(_) returned art { not refusals.has_to_pack(art, options.palettes) }
   }
 
   drawing = read_drawing(source)

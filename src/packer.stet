@@ -34,21 +34,27 @@ pub spec fn Misfit.is_fair(self, drawing: Drawing, limit: Int) -> Bool {
   }
 }
 
+spec fn squares_of(misfits: [Misfit]) -> List<Size> {
+  claim every square: Size {
+    result.has(square) == any misfit in misfits { misfit.square == square }
+  }
+
+  misfits.map(misfit => misfit.square)
+}
+
 fn pin_misfits(drawing: Drawing) -> List<Misfit> {
+  claim refusals.pins_are_alike(drawing, squares_of(result))
   claim every misfit in result {
     misfit.reason is :unlike_pinned(_, _) and misfit.is_fair(drawing, 0)
   }
 
   claim never panics
-  claim if result.is_empty() { recolor.pins_are_alike(drawing) }
 
   var firsts = Map<TileNumber, Size>(), misfits = List<Misfit>()
   for square in 0..drawing.square_count() {
-    invariant if misfits.is_empty() {
-      every done, pin in drawing.pins {
-        if done < square {
-          firsts.get(pin) is some(first) and drawing.square(done) == drawing.square(first)
-        }
+    invariant every done, pin in drawing.pins {
+      if done < square and not squares_of(misfits).has(done) {
+        firsts.get(pin) is some(first) and drawing.square(done) == drawing.square(first)
       }
     }
 
@@ -151,6 +157,7 @@ spec fn is_need_of(need: [u8], drawing: Drawing, square: Int) -> Bool {
 // Returns which colors share a palette, and the squares that are left without one.
 fn group_colors(drawing: Drawing, limit: PaletteCount) -> (List<Colors>, List<Misfit>) {
   claim result.0.size <= limit
+  claim refusals.colors_fit(drawing, limit, squares_of(result.1))
   claim every misfit in result.1 { misfit.is_fair(drawing, limit) }
   claim every square in 0..drawing.square_count() {
     has_group(colors_in(drawing.square(square)), result.0)
@@ -166,16 +173,19 @@ fn group_colors(drawing: Drawing, limit: PaletteCount) -> (List<Colors>, List<Mi
 
   needs = needs_by_popularity(colors)
   prove every palettes: List<Palette> {
-    if every square in 0..colors.size {
-      any palette in palettes { refusals.can_show(palette, drawing, square) }
-    } {
-      color_groups.serve(palettes, needs)
-    }
+    if refusals.can_show_the_rest(palettes, drawing, []) { color_groups.serve(palettes, needs) }
   }
 
   prove if refusals.colors_fit(drawing, limit, []) { color_groups.fit_in(needs, limit) }
   groups = color_groups.choose(needs, limit)
   misfits = color_misfits(colors, groups)
+  spec palettes = groups.map(group => handheld.palette_of(group))
+  prove every at, group in groups { is_within(group, palettes[at]) }
+  prove every square, own in colors {
+    squares_of(misfits).has(square) or has_palette(own, palettes)
+  }
+
+  prove refusals.can_show_the_rest(palettes, drawing, squares_of(misfits))
   (groups, misfits)
 }
 
@@ -188,6 +198,12 @@ pub fn pack(drawing: Drawing, limit: PaletteCount) -> Background {
   claim if refusals.has_to_pack(drawing, limit) { succeeds }
   claim if fails DoesNotFit(why) {
     why.misfits.size > 0 and every misfit in why.misfits { misfit.is_fair(drawing, limit) }
+  }
+
+  // Every square that's in trouble with colors or pins is named.
+  claim if fails DoesNotFit(why) {
+    refusals.colors_fit(drawing, limit, squares_of(why.misfits))
+      and refusals.pins_are_alike(drawing, squares_of(why.misfits))
   }
 
   claim never panics except ["deep recursion"]

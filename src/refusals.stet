@@ -11,12 +11,16 @@ pub spec fn can_show(palette: Palette, drawing: Drawing, square: Int) -> Bool {
   }
 }
 
+pub spec fn can_show_the_rest(palettes: [Palette], drawing: Drawing, left_out: [Size]) -> Bool {
+  every square in 0..drawing.columns * drawing.rows {
+    left_out.has(square) or any palette in palettes { can_show(palette, drawing, square) }
+  }
+}
+
 // Some choice of no more than `limit` palettes can show every square but those that are left out.
 pub spec fn colors_fit(drawing: Drawing, limit: Int, left_out: [Size]) -> Bool {
   any palettes: List<Palette> {
-    palettes.size <= limit and every square in 0..drawing.columns * drawing.rows {
-      left_out.has(square) or any palette in palettes { can_show(palette, drawing, square) }
-    }
+    palettes.size <= limit and can_show_the_rest(palettes, drawing, left_out)
   }
 }
 
@@ -24,10 +28,12 @@ pub spec fn are_alike(drawing: Drawing, first: Int, second: Int) -> Bool {
   every at in 0..64 { drawn(drawing, first, at) == drawn(drawing, second, at) }
 }
 
-pub spec fn pins_are_alike(drawing: Drawing) -> Bool {
+pub spec fn pins_are_alike(drawing: Drawing, left_out: [Size]) -> Bool {
   every first, pin in drawing.pins {
     every second, other_pin in drawing.pins {
-      if pin == other_pin { are_alike(drawing, first, second) }
+      if pin == other_pin and not left_out.has(first) and not left_out.has(second) {
+        are_alike(drawing, first, second)
+      }
     }
   }
 }
@@ -57,5 +63,7 @@ pub spec fn has_too_many_squares(drawing: Drawing) -> Bool {
 }
 
 pub spec fn has_to_pack(drawing: Drawing, limit: Int) -> Bool {
-  colors_fit(drawing, limit, []) and pins_are_alike(drawing) and not has_too_many_squares(drawing)
+  colors_fit(drawing, limit, [])
+    and pins_are_alike(drawing, [])
+    and not has_too_many_squares(drawing)
 }
