@@ -2,35 +2,54 @@
 
 import unicode
 import ./drawing { Drawing }
-import ./legacy { Legacy, Unpacked }
+import ./legacy { Legacy }
 
 pub data Measures { tiles: Int, palettes: Int, bytes: Int }
 
 pub type Outcome =
   | faithful(Measures)
-  | unfaithful(Measures, difference: Text)
-  | refused(reason: Text)  // The old unpacker couldn't read the file.
-  | gave_up(reason: Text)  // The packer made no file.
+  | wrong_size(Measures)
+  | wrong_pixel(Measures, x: Int, y: Int)
+  | refused(reason: Text)                // The old unpacker couldn't read the file.
+  | stopped(square: Text, reason: Text)  // The old packer made no file.
+  | does_not_fit                         // The new packer made no file.
 
-// Says what's wrong with the file, if one was made.
-pub fn Outcome.fault(self) -> Text? {
+// True if a file was made, and it isn't the drawing.
+pub fn Outcome.is_wrong(self) -> Bool {
   match self {
-    :unfaithful(_, fault) | :refused(fault) => fault
-    :faithful(_) | :gave_up(_) => none
+    :wrong_size(_) | :wrong_pixel(_, _, _) | :refused(_) => true
+    :faithful(_) | :stopped(_, _) | :does_not_fit => false
   }
 }
 
-fn first_difference(unpacked: Unpacked, drawing: Drawing) -> Text {
-  if unpacked.columns != drawing.columns or unpacked.rows != drawing.rows {
-    return "has the wrong size"
-  }
+pub fn Outcome.verdict(self) -> Text {
+  claim (result == "matches the drawing") == (self is :faithful(_))
 
-  at = unpacked.pixels.common_prefix(drawing.pixels).size
-  "differs at pixel {at % drawing.width()},{at / drawing.width()}"
+  match self {
+    :faithful(_) => "matches the drawing"
+    :wrong_size(_) => "has the wrong size"
+    :wrong_pixel(_, x, y) => "differs at pixel {x},{y}"
+    :refused(reason) => "can't be unpacked: {reason}"
+    :stopped(square, reason) => "stopped at square {square}: {reason}"
+    :does_not_fit => "doesn't fit"
+  }
+}
+
+// The old unpacker has been given this file, and has shown the drawing.
+pub spec fn was_shown(file: [u8], drawing: Drawing) -> Bool {
+  any Legacy.unpack(checked) returned shown {
+    checked == file
+      and shown.columns == drawing.columns
+      and shown.rows == drawing.rows
+      and shown.pixels == drawing.pixels
+  }
 }
 
 pub fn inspect(drawing: Drawing, file: [u8]) -> Outcome {
-  unpacked = Legacy.unpack(file) catch e { return :refused("can't be unpacked: {e.reason}") }
+  claim (result is :faithful(_)) == was_shown(file, drawing)
+  claim result is :faithful(_) or result.is_wrong()
+
+  unpacked = Legacy.unpack(file) catch e { return :refused(e.reason) }
   measures = Measures {
     tiles: unpacked.tile_count,
     palettes: unpacked.palette_count,
@@ -38,23 +57,29 @@ pub fn inspect(drawing: Drawing, file: [u8]) -> Outcome {
   }
 
   if unpacked.matches(drawing) { return :faithful(measures) }
-  :unfaithful(measures, first_difference(unpacked, drawing))
+  if unpacked.columns != drawing.columns or unpacked.rows != drawing.rows {
+    return :wrong_size(measures)
+  }
+
+  at = unpacked.pixels.common_prefix(drawing.pixels).size
+  :wrong_pixel(measures, at % drawing.width(), at / drawing.width())
 }
 
 fn Measures.cells(self) -> List<Text> { [@tiles, @palettes, @bytes].map(n => n.with_commas()) }
 
-fn row(packer: Str, outcome: Outcome) -> List<Text> {
-  blanks: List<Text> = ["-", "-", "-"]
-  (cells, verdict) = match outcome {
-    :faithful(measures) => (measures.cells(), "matches the drawing")
-    :unfaithful(measures, difference) => (measures.cells(), difference)
-    :refused(reason) | :gave_up(reason) => (blanks, reason)
-  }
+pub spec fn says_it_matches(row: [Text]) -> Bool {
+  any cell in row { cell == "matches the drawing" }
+}
 
-  var all: List<Text> = [packer]
-  all.append(cells)
-  all.push(verdict)
-  all
+fn row(packer: Str, outcome: Outcome) -> List<Text> {
+  var cells: List<Text> = [packer]
+  cells.append(match outcome {
+    :faithful(measures) | :wrong_size(measures) | :wrong_pixel(measures, _, _) => measures.cells()
+    :refused(_) | :stopped(_, _) | :does_not_fit => ["-", "-", "-"]
+  })
+
+  cells.push(outcome.verdict())
+  cells
 }
 
 pub fn side_by_side(old_outcome: Outcome, new_outcome: Outcome) -> Text {

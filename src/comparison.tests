@@ -1,4 +1,7 @@
-import ./sketches { drawing_of, marks }
+import ./file_spec
+import ./packer
+import ./rules
+import ./sketches { Art, drawing_of, marks, mirrored, upside_down }
 
 test "a file is judged against the drawing" {
   drawing = drawing_of([marks([1]), marks([2])])
@@ -6,7 +9,38 @@ test "a file is judged against the drawing" {
   measures = Measures { tiles: 2, palettes: 1, bytes: 52 }
   expect inspect(drawing, file) == :faithful(measures)
   expect inspect(drawing_of([marks([1]), marks([2, 0, 0, 0, 0, 0, 0, 0, 0, 2])]), file)
-    == :unfaithful(measures, "differs at pixel 9,1")
-  expect inspect(drawing_of([marks([1])]), file) == :unfaithful(measures, "has the wrong size")
-  expect inspect(drawing, file[1..]) == :refused("can't be unpacked: it isn't a background file")
+    == :wrong_pixel(measures, 9, 1)
+  expect inspect(drawing_of([marks([1])]), file) == :wrong_size(measures)
+  expect inspect(drawing, file[1..]) == :refused("it isn't a background file")
+}
+
+// The proofs read a file by file_spec.stet, and the comparison by the old unpacker. This sets one
+// against the other.
+fn is_said_to_match(drawing: Drawing, file: [u8]) -> Bool {
+  tested claim result
+    == (file_spec.is_well_formed(file)
+      and rules.shows_every_pixel(file, drawing)
+      and every palette in 0..file_spec.palette_count(file) {
+        file_spec.palette_color(file, palette, 0) == 0
+      })
+
+  inspect(drawing, file).verdict() == "matches the drawing"
+}
+
+test "with any one bit changed, a file only matches if it still shows the drawing" {
+  hook = marks([1, 2, 2, 3])
+  squares = [hook, mirrored(hook), upside_down(hook), marks([4]), marks([]), marks([5, 6, 6, 7])]
+  drawing = Art { columns: 2, squares, pins: [] }.drawing()
+  file = packer.pack(drawing, 8).encode()
+  expect is_said_to_match(drawing, file)
+
+  var harmless = 0
+  for bit in 0..file.size * 8 {
+    var damaged = copy file
+    damaged[bit / 8] ^= 1 << (bit % 8)
+    if is_said_to_match(drawing, damaged) { harmless += 1 }
+  }
+
+  // Both answers come up, since a change to an unused slot doesn't show.
+  expect 0 < harmless < file.size * 8
 }

@@ -4,7 +4,8 @@
 // This module reads and writes the files. README.md describes the commands.
 import cli
 import io
-import ./comparison { Outcome }
+import unicode
+import ./comparison { Outcome, says_it_matches, was_shown }
 import ./drawing { Drawing }
 import ./handheld { PaletteCount, max_palettes }
 import ./legacy { Legacy }
@@ -99,8 +100,10 @@ fn pack(source: cli.File, options: Pack) {
   }
 
   file = packer.file_for(background, drawing)
-  if comparison.inspect(drawing, file).fault() is some(fault) {
-    message = "{source}: nothing was written, since the packed file {fault}. This is a bug"
+  outcome = comparison.inspect(drawing, file)
+  if outcome.is_wrong() {
+    message =
+      "{source}: nothing was written, since the packed file {outcome.verdict()}. This is a bug"
     fail Failure { trouble: :wrong_file, message }
   }
 
@@ -108,21 +111,55 @@ fn pack(source: cli.File, options: Pack) {
   io.write_stdout(report.summary(drawing, background, file.size))
 }
 
+spec fn old_file_was_shown(drawing: Drawing) -> Bool {
+  any Legacy.pack returned file { was_shown(file, drawing) }
+}
+
+spec fn new_file_was_shown(drawing: Drawing) -> Bool {
+  any packer.file_for returned file { was_shown(file, drawing) }
+}
+
 // It's no failure if the old packer gives up, since the new one is meant to fit more.
 fn compare(source: cli.File, options: Compare) {
+  // A packer's row only says "matches the drawing" if the old unpacker showed that from its file.
+  claim before unicode.format_table(rows, _) {
+    rows.size == 3
+      and rows[1].first() == "old"
+      and rows[2].first() == "new"
+      and any read_drawing(from) returned art {
+        from == source
+          and (old_file_was_shown(art) or not says_it_matches(rows[1]))
+          and (new_file_was_shown(art) or not says_it_matches(rows[2]))
+      }
+  }
+
+  // That table is all that it prints.
+  claim before io.write_stdout(printed) {
+    any unicode.format_table returned table_text { printed == table_text }
+  }
+
+  claim never uses Stdout except [io.write_stdout]
+
+  // It only exits with 0 if each file that was made matches.
+  claim if succeeds {
+    any read_drawing(_) returned art {
+      new_file_was_shown(art) and (old_file_was_shown(art) or Legacy.pack failed _)
+    }
+  }
+
   drawing = read_drawing(source)
   old_outcome = comparison.inspect(drawing, legacy.pack(drawing, options.palettes)) catch e {
-    Outcome.gave_up("stopped at square {drawing.name_of(e.square)}: {e.reason}")
+    Outcome.stopped(drawing.name_of(e.square), e.reason)
   }
 
   background = packer.pack(drawing, options.palettes) catch e {
-    io.write_stdout(comparison.side_by_side(old_outcome, :gave_up("doesn't fit")))
+    io.write_stdout(comparison.side_by_side(old_outcome, :does_not_fit))
     fail does_not_fit(source, drawing, e)
   }
 
   new_outcome = comparison.inspect(drawing, packer.file_for(background, drawing))
   io.write_stdout(comparison.side_by_side(old_outcome, new_outcome))
-  if old_outcome.fault() is not none or new_outcome.fault() is not none {
+  if old_outcome.is_wrong() or new_outcome.is_wrong() {
     fail Failure { trouble: :wrong_file, message: "{source}: a packer's file isn't the drawing" }
   }
 }

@@ -168,6 +168,23 @@ test "compare exits with 3 if a file isn't the drawing" with scenarios {
   })
 }
 
+test "compare says where a file differs, in the row of the packer that made it" with scenarios {
+  with_tool(() => {
+    write_file("art", text_of([marks([0, 0, 5])]))
+    Legacy.pack.answer_next(legacy.pack(sketches.drawing_of([marks([0, 0, 6])]), 8))
+    expect run_command("compare art") == CommandResult {
+      exit_code: 3,
+      stdout: """
+        packer  tiles  palettes  bytes  result
+        old         1         1     34  differs at pixel 2,0
+        new         1         1     34  matches the drawing
+
+        """,
+      stderr: "art: a packer's file isn't the drawing\n",
+    }
+  })
+}
+
 const pond: [u8] = embed "../examples/pond.txt"
 
 test "the README's drawing shares tiles between flipped and recolored trees" with scenarios {
