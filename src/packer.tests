@@ -1,30 +1,7 @@
 import ./handheld { Pixels }
 import ./legacy { Legacy }
-import ./sketches { Art, FewRows, Sketches, art_from, drawing_of, marks, mirrored, numbered_shape }
-
-// Checks a file against what was meant, and not against the drawing as it was read.
-fn expect_rules_kept(file: [u8], art: Art, limit: PaletteCount) {
-  // The old unpacker refuses a file that has a color in a transparent slot.
-  unpacked = Legacy.unpack(file)
-  expect unpacked.columns == art.columns and unpacked.pixels == art.pixels()
-  expect unpacked.palette_count <= limit
-
-  for palette in file[12..12 + 4 * Int(unpacked.palette_count)].chunks(4) {
-    expect palette.all(color => color == 0 or palette.count(other => other == color) == 1)
-  }
-
-  entries =
-    file.last_items(2 * art.squares.size).chunks(2).map(pair => pair[0] + 256 * Int(pair[1]))
-  pins = Map.of_pairs(art.pins)
-  pinned = Map.of(art.pins, ((square, tile)) => (tile, entries[square]))
-  for square, entry in entries {
-    if pins.get(square) is some(tile) {
-      // It has its number, no flip, and the same palette as the others with that pin.
-      expect entry % 0x1000 == tile and pinned.get(tile) == entry
-    } else {
-      expect not pinned.has(entry % 0x400)
-    }
-  }
+import ./sketches {
+  FewRows, Sketches, art_from, drawing_of, expect_rules_kept, marks, mirrored, numbered_shape,
 }
 
 test "a packed file keeps the spec's rules" (

@@ -1,7 +1,8 @@
 // Short ways for tests to draw squares and backgrounds.
 
 import ./drawing { Drawing }
-import ./handheld { Pixels }
+import ./handheld { PaletteCount, Pixels }
+import ./legacy { Legacy }
 
 // A square that begins with these colors, and is otherwise transparent.
 pub fn marks(colors: [u8]) -> Pixels { handheld.pixels_by(at => colors.get(at) else 0) }
@@ -108,4 +109,32 @@ pub fn art_from(sketches: Sketches, rows: FewRows) -> Art {
   }
 
   Art { columns, squares, pins }
+}
+
+pub fn map_entries(file: [u8], art: Art) -> List<Int> {
+  file.last_items(2 * art.squares.size).chunks(2).map(pair => pair[0] + 256 * Int(pair[1]))
+}
+
+// Checks a file against what was meant, and not against the drawing as it was read.
+pub fn expect_rules_kept(file: [u8], art: Art, limit: PaletteCount) {
+  // The old unpacker refuses a file that has a color in a transparent slot.
+  unpacked = Legacy.unpack(file)
+  expect unpacked.columns == art.columns and unpacked.pixels == art.pixels()
+  expect unpacked.palette_count <= limit
+
+  for palette in file[12..12 + 4 * Int(unpacked.palette_count)].chunks(4) {
+    expect palette.all(color => color == 0 or palette.count(other => other == color) == 1)
+  }
+
+  entries = map_entries(file, art)
+  pins = Map.of_pairs(art.pins)
+  pinned = Map.of(art.pins, ((square, tile)) => (tile, entries[square]))
+  for square, entry in entries {
+    if pins.get(square) is some(tile) {
+      // It has its number, no flip, and the same palette as the others with that pin.
+      expect entry % 0x1000 == tile and pinned.get(tile) == entry
+    } else {
+      expect not pinned.has(entry % 0x400)
+    }
+  }
 }
