@@ -131,13 +131,24 @@ fn Demand.improve(self, edit palettes: List<Palette>) {
   claim never panics
   claim @is_met_by(palettes)
   claim palettes.size == old palettes.size
+  claim @score(palettes).tiles <= @score(old palettes).tiles
 
   var best = @score(palettes)
+  spec first_tiles = best.tiles
   loop {
+    invariant @is_met_by(palettes) and best == @score(palettes) and best.tiles <= first_tiles
+
     before = best
     for place in 0..palettes.size {
+      invariant @is_met_by(palettes) and best == @score(palettes) and best.tiles <= first_tiles
+
+      spec start = palettes
       var winner = palettes[place]
       for replacement in @replacements(palettes, place) {
+        invariant palettes == start.with_item_at(place, palettes[place])
+        invariant @is_met_by(start.with_item_at(place, winner))
+        invariant best == @score(start.with_item_at(place, winner)) and best.tiles <= first_tiles
+
         palettes[place] = replacement
         score = @score(palettes)
         if score < best {
@@ -159,9 +170,12 @@ fn Demand.trim(self, edit palettes: List<Palette>) {
   claim never panics
   claim @is_met_by(palettes)
   claim palettes.size <= old palettes.size
+  claim @score(palettes).tiles <= @score(old palettes).tiles
 
   tiles = @score(palettes).tiles
   for place in reverse 0..palettes.size {
+    invariant @is_met_by(palettes) and @score(palettes).tiles <= tiles
+
     if not @relying_on(palettes, place).is_empty() { continue }
     removed = palettes.remove(place)
     if @score(palettes).tiles > tiles { palettes.insert(place, removed) }
@@ -185,20 +199,28 @@ fn Demand.first_fit(self, limit: PaletteCount) -> List<Colors>? {
   groups
 }
 
+// Puts each group's colors in order in a palette, and leaves any other palettes empty.
+fn palettes_for(groups: [Colors], limit: PaletteCount) -> List<Palette> {
+  proved require groups.size <= limit
+  claim result.size == limit and every palette in result { has_no_repeats(palette) }
+  claim every at, group in groups { is_within(group, result[at]) }
+  claim never panics
+
+  var palettes = groups.map(group => palette_of(group))
+  palettes.grow_to(limit, palette_of([]))
+  palettes
+}
+
 // Returns the best palettes that the search reaches from these groups.
 fn Demand.search_from(self, groups: [Colors], limit: PaletteCount) -> List<Palette> {
   proved require @is_consistent()
     and groups.size <= limit
     and every need in @needs { has_group(need, groups) }
   claim @is_met_by(result) and result.size <= limit
+  claim @score(result).tiles <= @score(palettes_for(groups, limit)).tiles
   claim never panics
 
-  var palettes = groups.map(group => palette_of(group))
-  palettes.grow_to(limit, palette_of([]))
-  prove every at, group in groups {
-    is_within(group, palettes[at]) and has_no_repeats(palettes[at])
-  }
-
+  var palettes = palettes_for(groups, limit)
   @improve(edit palettes)
   @trim(edit palettes)
   palettes
@@ -210,6 +232,10 @@ pub fn arrange(demand: Demand, groups: [Colors], limit: PaletteCount) -> List<Pa
   proved require demand.is_consistent() and groups.size <= limit
   proved require every need in demand.needs { has_group(need, groups) }
   claim demand.is_met_by(result) and result.size <= limit
+  claim if demand.first_fit(limit) is some(old_groups) {
+    demand.score(result).tiles <= demand.score(palettes_for(old_groups, limit)).tiles
+  }
+
   claim never panics
 
   own = demand.search_from(groups, limit)
