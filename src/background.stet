@@ -22,6 +22,7 @@ const bytes_per_tile = 16
 pub fn Background.tile_count(self) -> Int {
   claim 0 <= result <= max_tiles
   claim every number, _ in @tiles { number < result }
+  claim result == 0 or any number, _ in @tiles { number == result - 1 }
 
   var count = 0
   for number, _ in @tiles { count = max(count, number + 1) }

@@ -207,6 +207,7 @@ pub fn pack(drawing: Drawing, limit: PaletteCount) -> Background {
   }
 
   claim never panics except ["deep recursion"]
+  claim terminates
 
   (groups, without_palettes) = group_colors(drawing, limit)
   misfits = without_palettes + pin_misfits(drawing)
@@ -224,6 +225,7 @@ pub fn pack(drawing: Drawing, limit: PaletteCount) -> Background {
 pub fn file_for(background: Background, drawing: Drawing) -> List<u8> {
   proved require tileset.is_faithful(background, drawing)
   claim rules.all_hold(result, drawing, background.palettes.size)
+  claim never panics
 
   background.encode()
 }

@@ -38,6 +38,7 @@ Score is Ordered
 
 fn Demand.score(self, palettes: [Palette]) -> Score {
   proved require @is_consistent() and serve(palettes, @needs)
+  claim result.tiles >= 0 and result.stragglers >= 0
   claim never panics
 
   by_coloring = @colorings.map(coloring => arrangements_in_any(palettes, coloring))
@@ -136,15 +137,19 @@ fn Demand.improve(self, edit palettes: List<Palette>) {
   var best = @score(palettes)
   spec first_tiles = best.tiles
   loop {
+    decreases (best.tiles, best.stragglers)
     invariant @is_met_by(palettes) and best == @score(palettes) and best.tiles <= first_tiles
 
     before = best
     for place in 0..palettes.size {
       invariant @is_met_by(palettes) and best == @score(palettes) and best.tiles <= first_tiles
 
+      invariant best <= before
+
       spec start = palettes
       var winner = palettes[place]
       for replacement in @replacements(palettes, place) {
+        invariant best <= before
         invariant palettes == start.with_item_at(place, palettes[place])
         invariant @is_met_by(start.with_item_at(place, winner))
         invariant best == @score(start.with_item_at(place, winner)) and best.tiles <= first_tiles
