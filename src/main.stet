@@ -62,6 +62,8 @@ fn read_drawing(source: cli.File) -> Drawing {
 }
 
 fn does_not_fit(source: cli.File, drawing: Drawing, why: packer.DoesNotFit) -> Failure {
+  proved require every misfit in why.misfits { misfit.square < drawing.square_count() }
+
   Failure { trouble: :does_not_fit, message: report.misfits("{source}", drawing, why.misfits) }
 }
 

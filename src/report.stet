@@ -29,6 +29,9 @@ fn misfit_line(file_name: Str, drawing: Drawing, misfit: Misfit) -> Text {
 }
 
 pub fn misfits(file_name: Str, drawing: Drawing, found: [Misfit]) -> Text {
+  proved require every misfit in found { misfit.square < drawing.square_count() }
+  claim never panics
+
   var lines = found.map(misfit => misfit_line(file_name, drawing, misfit))
   squares = Set.of(found.map(misfit => misfit.square))
   lines.push("{file_name}: {squares.size.with_noun("square doesn't", "squares don't")} fit")
@@ -37,6 +40,9 @@ pub fn misfits(file_name: Str, drawing: Drawing, found: [Misfit]) -> Text {
 
 // An animation's frames have to use the same slots as the pinned tile, so this shows its palette.
 pub fn summary(drawing: Drawing, background: Background, file_size: Size) -> Text {
+  proved require background.map.size == drawing.square_count()
+  claim never panics
+
   squares = drawing.square_count().with_noun("square", "squares")
   tiles = background.tile_count().with_noun("tile", "tiles")
   palettes = background.palettes.size.with_noun("palette", "palettes")
