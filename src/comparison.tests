@@ -14,6 +14,14 @@ test "a file is judged against the drawing" {
   expect inspect(drawing, file[1..]) == :refused("it isn't a background file")
 }
 
+test "a wrong pixel is found in any row of squares" {
+  art = Art { columns: 2, squares: List.filled(6, marks([1])), pins: [] }
+  var other = copy art
+  other.squares[5][63] = 1
+  expect inspect(art.drawing(), legacy.pack(other.drawing(), 8)).verdict()
+    == "differs at pixel 15,23"
+}
+
 // The proofs read a file by file_spec.stet, and the comparison by the old unpacker. This sets one
 // against the other.
 fn is_said_to_match(drawing: Drawing, file: [u8]) -> Bool {

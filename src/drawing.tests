@@ -25,6 +25,12 @@ test "dots, comments, blank lines and Windows' text files are read" {
   expect drawing.line_of(0) == 3
 }
 
+test "a square's line counts the comments, pins and blank lines above it" {
+  band = numbered(8, 4) + "# halfway\n" + numbered(8, 4)
+  drawing = parse(band + "\npin 1 at 0,0\n" + band + band)
+  expect List.filled_by(3, square => drawing.line_of(square)) == [1, 12, 21]
+}
+
 test "pins may come anywhere, and name several squares" {
   drawing = parse("pin 1023 at 2,0 0,1\n" + numbered(24, 16) + "pin 0 at 2,1")
   expect drawing.pins.into_list() == [(2, 1023), (3, 1023), (5, 0)]

@@ -29,6 +29,27 @@ test "pack writes the file and says what's in it" with scenarios {
   })
 }
 
+test "pack lists each pinned tile once, with the palette that the file gives it" with scenarios {
+  with_tool(() => {
+    (flag, wave) = (marks([1, 2, 3]), marks([4, 5, 6]))
+    art = Art { columns: 2, squares: [flag, wave, wave, flag], pins: [(0, 9), (1, 2), (2, 2)] }
+    write_file("art", art.text())
+    expect run_command("pack art -o art.bg") == CommandResult {
+      stdout: """
+        4 squares in 10 tiles and 2 palettes, 188 bytes
+        palette 0: . 1 2 3
+        palette 1: . 4 5 6
+        tile 2 is pinned, with palette 1
+        tile 9 is pinned, with palette 0
+
+        """,
+    }
+
+    expect sketches.map_entries(read_file_bytes("art.bg") else [], art)[..3]
+      == [0x0009, 0x1002, 0x1002]
+  })
+}
+
 test "pack points to the squares that don't fit, and leaves the file alone" with scenarios {
   with_tool(() => {
     squares = [marks([1, 2]), marks([3, 4]), marks([1, 2, 3, 4])]

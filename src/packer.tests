@@ -80,6 +80,20 @@ test "every misfit is reported, and the rarer colors are the ones to lose" {
   }
 }
 
+test "each square that's unlike the first with its pin is reported" {
+  squares = [marks([1]), marks([2]), marks([1]), marks([3]), marks([2]), marks([1])]
+  expect pack(
+    drawing_of(squares, [(0, 5), (1, 5), (2, 5), (3, 9), (4, 5), (5, 9)]),
+    8,
+  ) fails DoesNotFit {
+    misfits: [
+      Misfit { square: 1, reason: :unlike_pinned(0, 5) },
+      Misfit { square: 4, reason: :unlike_pinned(0, 5) },
+      Misfit { square: 5, reason: :unlike_pinned(3, 9) },
+    ],
+  }
+}
+
 test "a square is reported if there's no tile left for it" {
   expect pack(drawing_of(List.filled_by(1025, numbered_shape)), 8) fails DoesNotFit {
     misfits: [Misfit { square: 1024, reason: :no_tile }],

@@ -37,6 +37,15 @@ test "when tiles run out, the squares with the least used ones are blamed" {
   expect assembled(squares) fails OutOfTiles { squares: [1022, 1023] }
 }
 
+test "every square of a tile that loses is blamed, in reading order, and the rest then fit" {
+  // The first 1,024 shapes are used three times. Two more are used twice, flipped the second time.
+  common = List.filled_by(3 * 1024, at => numbered_shape(at % 1024))
+  (first, second) = (numbered_shape(2000), numbered_shape(2001))
+  squares = [first, second].list() + common + [mirrored(first), upside_down(second)]
+  expect assembled(squares) fails OutOfTiles { squares: [0, 1, 3074, 3075] }
+  expect assembled(common).tile_count() == 1024
+}
+
 test "a pin takes up a number, and is never blamed" {
   squares = List.filled_by(1024, numbered_shape) + [numbered_shape(0)]
   expect assembled(squares, [(1024, 9)]) fails OutOfTiles { squares: [1023] }
