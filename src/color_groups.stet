@@ -80,7 +80,6 @@ pub fn choose(needs: [Colors], limit: PaletteCount) -> List<Colors> {
 
   var groups: List<Colors> = [[]], kept = List<Colors>(), refused = Set<(List<u8>, Size)>()
   for at, need in needs {
-    invariant groups.size <= limit
     invariant every held in kept { has_group(held, groups) and needs.has(held) }
     invariant if fit_in(needs, limit) { refused.is_empty() and kept == needs[..at] }
 
@@ -175,15 +174,8 @@ fn meetings(needs: [Colors]) -> Map<u8, List<u8>> {
     invariant are_meetings(met, needs)
 
     for color in need {
-      invariant are_meetings(met, needs)
-
       edit others = met.get_or_insert(color, [])
       for other in need {
-        invariant others.all_distinct(known => known)
-        invariant every known in others {
-          known != color and any shared in needs { shared.has(color) and shared.has(known) }
-        }
-
         if other != color { others.push_unique(other) }
       }
     }
@@ -207,7 +199,6 @@ fn fewest_slots(needs: [Colors]) -> Int {
   for _, others in met {
     invariant slots + _rest.entry_list().sum(entry => slots_to_meet(entry.value.size))
       == met.entry_list().sum(entry => slots_to_meet(entry.value.size))
-    invariant 0 <= slots <= 256 * (met.size - _rest.size())
 
     proof pigeonhole_in_range(others, other => Int(other), 0, 256)
     slots += max(others.size.ceil_div(colors_per_palette - 1), 1)
@@ -234,8 +225,7 @@ fn fill_out(largest: Colors, needs: [Colors]) -> Colors {
   claim result.size > largest.size or is_within(result, largest)
 
   var filled: Colors = copy largest
-  for at, need in needs {
-    invariant is_filled_out(filled, largest, needs[..at])
+  for need in needs {
     invariant filled.size > largest.size
       or (filled.size == largest.size and is_within(filled, largest))
 
@@ -282,7 +272,6 @@ fn groups_around(largest: Colors, needs: [Colors]) -> List<Colors> {
   var groups = List<Colors>()
   for at, need in needs {
     invariant has_each_union(groups, largest, needs[..at])
-    invariant every group in groups { is_within(largest, group) }
 
     if need.size > 1 and union(largest, need) is some(grown) and grown.size > largest.size {
       groups.push_unique(grown)
@@ -293,7 +282,6 @@ fn groups_around(largest: Colors, needs: [Colors]) -> List<Colors> {
   spec filled_out = filled
   if groups.is_empty() or filled.size > largest.size { groups.push(filled) }
   prove is_within(filled_out, groups[groups.size - 1])
-  prove has_each_union(groups, largest, needs)
   prove every palettes: List<Palette> {
     if palettes.size <= max_palettes and serve(palettes, needs) {
       any group in groups { can_begin_with(group, needs, palettes.size) }

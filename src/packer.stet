@@ -167,25 +167,18 @@ fn group_colors(drawing: Drawing, limit: PaletteCount) -> (List<Colors>, List<Mi
   claim never panics except ["deep recursion"]
 
   colors = List.filled_by(drawing.square_count(), square => need_of(drawing, square))
-  prove every square, own in colors {
-    is_need_of(own, drawing, square) and is_within(colors_in(drawing.square(square)), own)
-  }
-
   needs = needs_by_popularity(colors)
   prove every palettes: List<Palette> {
     if refusals.can_show_the_rest(palettes, drawing, []) { color_groups.serve(palettes, needs) }
   }
 
-  prove if refusals.colors_fit(drawing, limit, []) { color_groups.fit_in(needs, limit) }
   groups = color_groups.choose(needs, limit)
   misfits = color_misfits(colors, groups)
   spec palettes = groups.map(group => handheld.palette_of(group))
-  prove every at, group in groups { is_within(group, palettes[at]) }
   prove every square, own in colors {
     squares_of(misfits).has(square) or has_palette(own, palettes)
   }
 
-  prove refusals.can_show_the_rest(palettes, drawing, squares_of(misfits))
   (groups, misfits)
 }
 

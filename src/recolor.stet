@@ -143,25 +143,17 @@ fn choose_for_shape(
 
   prove every coloring, squares in colorings { arrangements_in_any(palettes, coloring) != 0 } by {
     spec need = colors_in(drawing.square(squares[0]))
-    prove is_coloring_of(coloring, need) and has_palette(need, palettes)
     shapes.has_an_arrangement(coloring, need, palettes)
   }
 
   kept = fewest_arrangements(colorings.map((own, _) => arrangements_in_any(palettes, own)))
-  prove every coloring, _ in colorings { (arrangements_in_any(palettes, coloring) & kept) != 0 }
   for coloring, squares in colorings {
-    invariant treats_alike(drawing, choices)
-    invariant every square, choice in choices {
-      choice == (old choices)[square] or is_suited(drawing, square, palettes, choice)
-    }
-
     invariant every own, done in colorings {
       _rest.has(own)
         or every square in done { is_suited(drawing, square, palettes, choices[square]) }
     }
 
     choice = first_palette(palettes, palette => (arrangements_in(palette, coloring) & kept) != 0)
-    prove arrangements_in(palettes[choice], coloring) != 0
     prove every square in squares { is_suited(drawing, square, palettes, choice) } by {
       shapes.has_every_color(coloring, colors_in(drawing.square(square)), palettes[choice])
     }

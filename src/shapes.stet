@@ -37,12 +37,10 @@ fn reading(pixels: Pixels, flip: Flip) -> (Tile, Colors) {
   prove is_within(colors_in(turned), colors_in(pixels))
   prove every color in colors_in(pixels) { colors_in(turned).has(color) } by {
     prove pixels.has(color)
-    prove turned.has(color)
   }
 
   proof pigeonhole(colors_in(turned), color => color, colors_in(pixels))
   colors: Colors = colors_in(turned)
-  prove is_within(colors, palette_of(colors))
   (tile_of(turned, palette_of(colors)), colors)
 }
 
@@ -103,9 +101,6 @@ pub fn arrangements_in_any(palettes: [Palette], coloring: Coloring) -> Arrangeme
 pub proof fn has_an_arrangement(coloring: Coloring, need: [u8], palettes: [Palette]) {
   require is_coloring_of(coloring, need) and has_palette(need, palettes)
   claim arrangements_in_any(palettes, coloring) != 0
-
-  prove is_within(coloring[0], need)
-  prove has_palette(coloring[0], palettes)
 }
 
 pub proof fn has_every_color(coloring: Coloring, need: [u8], palette: Palette) {
@@ -123,7 +118,6 @@ pub fn fewest_arrangements(usable: [Arrangements]) -> Arrangements {
   claim every own in usable { (own & result) != 0 }
   claim never panics
 
-  prove sets_by_size[63] == 63
   sets_by_size.first_where(set => usable.all(own => (own & set) != 0))
     else panic("some palette holds each square's colors")
 }

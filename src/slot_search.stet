@@ -106,7 +106,6 @@ fn Demand.replacements(self, palettes: [Palette], place: Size) -> Set<Palette> {
   present = colors_of(palettes[place])
   required = Set.of(relying.flatten()).keys()
   prove every need in relying { is_within(need, required) and is_within(need, present) }
-  prove is_within(required, present)
   proof pigeonhole(required, color => color, present)
 
   var found = Set<Palette>()
@@ -115,13 +114,7 @@ fn Demand.replacements(self, palettes: [Palette], place: Size) -> Set<Palette> {
       has_no_repeats(palette) and every need in relying { is_within(need, palette) }
     }
 
-    for need in @needs {
-      invariant every palette in found {
-        has_no_repeats(palette) and every kept in relying { is_within(kept, palette) }
-      }
-
-      found.extend(orders_of(union(base, need) else base))
-    }
+    for need in @needs { found.extend(orders_of(union(base, need) else base)) }
   }
 
   found
@@ -149,7 +142,6 @@ fn Demand.improve(self, edit palettes: List<Palette>) {
       spec start = palettes
       var winner = palettes[place]
       for replacement in @replacements(palettes, place) {
-        invariant best <= before
         invariant palettes == start.with_item_at(place, palettes[place])
         invariant @is_met_by(start.with_item_at(place, winner))
         invariant best == @score(start.with_item_at(place, winner)) and best.tiles <= first_tiles

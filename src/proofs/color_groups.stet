@@ -17,14 +17,11 @@ proof fn meets_two_in_each(color: u8, others: [u8], palettes: [Palette]) {
     if last.has(color) {
       inside = others.filter(other => last.has(other))
       outside = others.filter(other => not last.has(other))
-      prove inside.size + outside.size == others.size
       pigeonhole(inside + [color], each_color => each_color, last[1..])
       meets_two_in_each(color, outside, palettes[..palettes.size - 1])
     } else {
       meets_two_in_each(color, others, palettes[..palettes.size - 1])
     }
-  } else {
-    prove others.size == 0 or others[0] != others[0]
   }
 }
 
@@ -32,6 +29,7 @@ spec fn slots_of(color: u8, palettes: [Palette]) -> Int {
   palettes.count(palette => palette.has(color))
 }
 
+// Different colors take different slots, and a palette has three.
 proof fn three_slots_in_each(colors: [u8], palettes: [Palette]) {
   require colors.all_distinct(color => color) and not colors.has(transparent)
   decreases palettes.size
@@ -41,10 +39,6 @@ proof fn three_slots_in_each(colors: [u8], palettes: [Palette]) {
     earlier = palettes[..palettes.size - 1]
     three_slots_in_each(colors, earlier)
     pigeonhole(colors.filter(color => last.has(color)), color => color, last[1..])
-    prove every color in colors {
-      slots_of(color, palettes) == slots_of(color, earlier) + Int(last.has(color))
-    }
-
     prove colors.sum(color => slots_of(color, palettes))
       == colors.sum(color => slots_of(color, earlier)) + colors.count(color => last.has(color))
   }
@@ -55,14 +49,11 @@ proof fn slots_are_needed(met: Map<u8, List<u8>>, needs: [Colors], palettes: [Pa
   claim met.entry_list().sum(entry => slots_to_meet(entry.value.size)) <= 3 * palettes.size
 
   prove every color, others in met { slots_to_meet(others.size) <= slots_of(color, palettes) } by {
-    prove any palette in palettes { palette.has(color) }
     meets_two_in_each(color, others, palettes)
   }
 
   colors = met.entry_list().map(entry => entry.key)
   three_slots_in_each(colors, palettes)
-  prove met.entry_list().sum(entry => slots_to_meet(entry.value.size))
-    <= met.entry_list().sum(entry => slots_of(entry.key, palettes))
 }
 
 spec fn swap_color(color: u8, a: u8, b: u8) -> u8 {
@@ -89,11 +80,11 @@ proof fn singles_can_trade(needs: [Colors], palettes: [Palette], a: u8, b: u8) {
     if need.has(a) or need.has(b) {
       prove need.size == 1
       other = swap_color(need[0], a, b)
-      prove any palette in palettes { palette.has(other) }
       if palettes.find_where(palette => palette.has(other)) is some(at) {
         prove is_within(need, traded[at])
       }
     } else if palettes.find_where(palette => is_within(need, palette)) is some(at) {
+      // Any other need stays in the palette that it had.
       prove is_within(need, traded[at])
     }
   }
@@ -116,8 +107,6 @@ proof fn can_give_way(group: Colors, needs: [Colors], palettes: [Palette], at: I
 proof fn fills(group: Colors, palette: Palette) {
   require group.size == 3 and is_within(group, palette)
   claim every color in palette { color == 0 or group.has(color) }
-
-  prove palette.has(group[0]) and palette.has(group[1]) and palette.has(group[2])
 }
 
 // Whichever palette holds the largest need, one of the groups around it will do instead.
@@ -142,12 +131,14 @@ proof fn some_group_will_do(
   if needs.first_where(need => is_within(need, palette) and not is_within(need, filled))
       is some(extra) {
     if extra.size > 1 {
+      // Together with the largest need it fills the palette, so that's one of the groups.
       prove any group in groups { group.size == 3 and is_within(group, palette) }
       if groups.first_where(group => group.size == 3 and is_within(group, palette)) is some(group) {
         fills(group, palette)
         can_give_way(group, needs, palettes, at)
       }
     } else {
+      // It's a single color that `filled` had no room for, so it trades places with one that did.
       prove extra.size == 1 and filled.size == 3
       if filled.first_where(color => not palette.has(color)) is some(spare) {
         singles_can_trade(needs, palettes, extra[0], spare)
@@ -156,8 +147,6 @@ proof fn some_group_will_do(
           traded[at].has(color) == (color == spare or palette.has(color))
         }
 
-        prove filled.count(color => not traded[at].has(color))
-          < filled.count(color => not palette.has(color))
         some_group_will_do(largest, filled, groups, needs, traded, at)
       } else {
         fills(filled, palette)
