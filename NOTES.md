@@ -16,6 +16,8 @@
 4. A square that I pinned has the tile number that I gave it, and no other square has that number.
 5. Whatever the old packer could pack still packs, in no more tiles.
 6. If my drawing doesn't fit, I'm told which squares to mend, and my last file is left alone.
+7. My drawing is only refused for its colors if no palettes could hold them.
+8. `compare` only says that a file matches my drawing if the old unpacker shows that it does.
 
 ## Other rules
 - Recoloring swaps colors one for one. Transparency is never swapped with a color, and no palette has
@@ -32,5 +34,6 @@
   are only counted once there's no trouble with colors or pins.
 - A drawing is at most 65,535 squares wide and high, as the file's header is. Only the first mistake
   in its text is reported, and pinning a square twice is one.
+- Any line that begins with `pin` is read as pins, even with no space after that word.
 - `pack` replaces an existing file, but refuses to write over the drawing.
 - `compare` exits with 0 if only the old packer gives up.

@@ -42,26 +42,59 @@ A drawing is a text file, such as [examples/pond.txt](examples/pond.txt).
 - `#` begins a comment, and blank lines are ignored.
 
 ## What's proved
-Any file that `pack` saves keeps these rules, when its bytes are read as FORMAT.md says
-(src/rules.stet and src/file_spec.stet):
+**Reading** (src/text_spec.stet). A drawing is refused exactly when its text has a mistake. Otherwise
+it has just the pixels and pins that were written, and every pin is on one of its squares.
+
+**The file** (src/rules.stet and src/file_spec.stet). Any file that `pack` saves keeps these rules
+for that drawing, when its bytes are read as FORMAT.md says:
 - It shows the drawing's color in every pixel.
 - It has no more palettes than you allowed, each has just its four slots, and its map names only
-  tiles and palettes that it has.
+  tiles and palettes that it has. No palette has a color twice.
 - Slot 0 of every palette is transparent, and a pixel uses that slot exactly when it's transparent.
 - A pinned square has its number and isn't flipped, and only squares with that pin have the number.
+  They all use one palette.
 
-The program writes no other file. On every run, it also checks that the old unpacker shows the
-drawing's pixels before it saves.
+`pack` only succeeds once it has saved that file at `--out`, and the program saves no other.
 
-The proofs begin once the drawing has been read, and don't say that packing succeeds. These are only
-tested:
-- reading the drawing's text, the C code, the messages and the comparison
-- that a drawing is refused for its colors only if no palettes could hold them, and that the right
-  squares are named
-- that whatever the old packer fits still fits, in no more tiles
-- that a crash or a full disk leaves the earlier file or the whole new one
-- that the program doesn't panic
+**Fitting** (src/refusals.stet). A drawing is packed if all of these are true:
+- Some choice of palettes, no more than you allowed, holds each square's colors.
+- The squares of each pin are alike.
+- It has no more different unpinned squares than the pins leave numbers for. Here a flipped or
+  recolored square counts as different, so larger drawings often fit too, but that's only tested.
 
-With the palettes that it chooses, it takes the fewest tiles possible, which is tested against trying
-every choice. But it finds the palettes' slot orders by a local search, so other palettes may
-sometimes take fewer.
+If it doesn't fit, nothing is saved, and at least one square is blamed. Apart from the blamed
+squares, the colors fit and the pins are alike. A square is only blamed for too many colors if no
+palette could hold them, for want of a palette if no choice of them fits the whole drawing, and for
+its pin if it differs from the square that it's said to. It's only blamed for want of a tile if it
+isn't pinned, and the third condition above fails.
+
+**Comparing.** A packer's row only says "matches the drawing" if the old unpacker, given that
+packer's file, returned the drawing's size and pixels. `compare` only succeeds if that's true of the
+new packer's file, and of the old one's if it made one. This is about pixels, and not pins.
+
+**Panics.** Parsing the text, packing, making the file's bytes, and wording the summary and the list
+of misfits never panic, and packing always ends. That doesn't cover running out of memory, or of
+stack in a search that's at most 9 calls deep, and it sets no limit on time.
+
+The proofs rely on Stet's own library, which reads and saves files, splits text and lays out the
+comparison's table.
+
+## What's checked on every run
+Before it saves, `pack` checks that the old unpacker shows the drawing's pixels. It's proved that
+nothing is saved unless that check has passed.
+
+## What's only tested
+- That whatever the old packer fits still fits, in no more tiles. That's tried on generated drawings
+  with any colors and pins, and on some that leave the old packer none of its 1,024 tiles to spare.
+  It's proved that by the search's own count of tiles, its palettes are no worse than the ones that it
+  takes to be the old packer's. That those are the old packer's, and that the count is the file's,
+  aren't proved.
+- That squares share a tile after a flip or a change of colors. With the palettes that it chooses, it
+  takes the fewest tiles possible, which is tested against trying every choice. But it finds the
+  palettes' slot orders by a local search, so other palettes may sometimes take fewer, and could even
+  fit a drawing that it refuses for want of tiles.
+- Which squares lose when palettes or tiles run out, and that enough are blamed when tiles do.
+- The C code, including that the old unpacker reads a file as the proofs do.
+- The options, the exit codes, the rest of what's printed and its line numbers, and that the rest of
+  the program doesn't panic.
+- That a crash or a full disk leaves the earlier file or the whole new one.

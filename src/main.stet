@@ -86,7 +86,7 @@ fn pack(source: cli.File, options: Pack) {
   claim if succeeds { io.save returned _ }
   claim before io.save(path, _) { path == options.out.path() }
 
-  // It never says that a drawing doesn't fit if it has to pack, and then it leaves the file alone.
+  // If it says that the drawing doesn't fit, it has ground to, and has left the file alone.
   claim if fails Failure { trouble: :does_not_fit, .. } {
     io.save never called
       and any read_drawing(_) returned art { not refusals.has_to_pack(art, options.palettes) }

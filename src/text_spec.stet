@@ -1,5 +1,5 @@
-// What a drawing's text means, written from README.md. Only claims use this, so it shares nothing
-// with the code that reads one.
+// What a drawing's text means, written from README.md. Only claims use this, and it calls none of
+// the code in drawing.stet.
 
 import ./drawing { Drawing }
 
