@@ -42,8 +42,8 @@ A drawing is a text file, such as [examples/pond.txt](examples/pond.txt).
 - `#` begins a comment, and blank lines are ignored.
 
 ## What's proved
-**Reading** (src/text_spec.stet). A drawing is refused exactly when its text has a mistake. Otherwise
-it has just the pixels and pins that were written, and every pin is on one of its squares.
+**Reading** (src/text_spec.stet). The text is rejected exactly when it has a mistake. Otherwise the
+drawing has just the pixels and pins that were written, and every pin is on one of its squares.
 
 **The file** (src/rules.stet and src/file_spec.stet). Any file that `pack` saves keeps these rules
 for that drawing, when its bytes are read as FORMAT.md says:
@@ -86,9 +86,9 @@ nothing is saved unless that check has passed.
 ## What's only tested
 - That whatever the old packer fits still fits, in no more tiles. That's tried on generated drawings
   with any colors and pins, and on some that leave the old packer none of its 1,024 tiles to spare.
-  It's proved that by the search's own count of tiles, its palettes are no worse than the ones that it
-  takes to be the old packer's. That those are the old packer's, and that the count is the file's,
-  aren't proved.
+  It's proved that by the search's own count of tiles, its palettes are no worse than the ones that
+  it takes to be the old packer's. That those are the old packer's, and that the count is the
+  file's, aren't proved.
 - That squares share a tile after a flip or a change of colors. With the palettes that it chooses, it
   takes the fewest tiles possible, which is tested against trying every choice. But it finds the
   palettes' slot orders by a local search, so other palettes may sometimes take fewer, and could even
