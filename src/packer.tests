@@ -2,6 +2,7 @@ import ./handheld { Pixels }
 import ./legacy { Legacy }
 import ./sketches {
   FewRows, Sketches, art_from, drawing_of, expect_rules_kept, marks, mirrored, numbered_shape,
+  painted_shape,
 }
 
 test "a packed file keeps the spec's rules" (
@@ -43,6 +44,24 @@ test "one shape in eight sets of colors takes one tile, whatever their order" {
   orders: List<[u8; 3]> = [[1, 2, 3], [3, 2, 1], [2, 1, 3], [2, 3, 1]]
   squares = List.filled_by(8, at => marks(orders[at / 2].map(color => color + u8(10 * at))))
   expect counts(squares) == (1, 8)
+}
+
+// The first two palettes share many shapes, and so do the next two. The few shapes that link the
+// pairs only take one tile each if both palettes of a pair have their slots moved.
+test "1,024 shapes fit when two pairs of palettes share a few of them" {
+  var squares = List<Pixels>()
+  for shape in 0..1024 {
+    palettes: List<List<u8>> = match shape {
+      0..=499 => [[1, 2, 3], [4, 5, 6]]
+      500..=999 => [[7, 8, 9], [10, 11, 12]]
+      1000..=1022 => [[4, 5, 6], [8, 7, 9]]
+      else => [[13, 14, 15], [16, 17, 18], [19, 20, 21], [22, 23, 24]]
+    }
+
+    for colors in palettes { squares.push(painted_shape(shape, colors)) }
+  }
+
+  expect counts(squares) == (1024, 8)
 }
 
 test "a spare palette is spent on saving a tile, and on nothing else" {

@@ -23,6 +23,12 @@ pub fn numbered_shape(number: Int) -> Pixels {
   pixels
 }
 
+// A different shape for each number below 65,536, in these colors, of which there are one to three.
+pub fn painted_shape(number: Int, colors: [u8]) -> Pixels {
+  shape = numbered_shape(number)
+  handheld.pixels_by(at => colors.get(at) else (shape[at] * colors[0]))
+}
+
 // A drawing as a test means it, which is what results are compared with. The squares are row by
 // row, and each pin is a square and its tile number.
 pub data Art { columns: Int, squares: List<Pixels>, pins: List<(Int, Int)> }
