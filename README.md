@@ -90,9 +90,10 @@ nothing is saved unless that check has passed.
   it takes to be the old packer's. That those are the old packer's, and that the count is the
   file's, aren't proved.
 - That squares share a tile after a flip or a change of colors. With the palettes that it chooses, it
-  takes the fewest tiles possible, which is tested against trying every choice. But it finds the
-  palettes' slot orders by a local search, so other palettes may sometimes take fewer, and could even
-  fit a drawing that it refuses for want of tiles.
+  takes the fewest tiles possible, which is tested against trying every choice. It's also tested to
+  take one tile for each shape, on drawings whose shapes of two or three colors were painted through
+  palettes that share no color. But it finds the palettes by a local search, so for other drawings
+  different ones may take fewer tiles, and could even fit one that it refuses for want of tiles.
 - Which squares lose when palettes or tiles run out, and that enough are blamed when tiles do.
 - The C code, including that the old unpacker reads a file as the proofs do.
 - The options, the exit codes, the rest of what's printed and its line numbers, and that the rest of

@@ -1,8 +1,9 @@
-// Arranges the palettes so that as many squares as it can find share tiles. It changes one palette
-// at a time for as long as that helps, so its answer is good, but not always the best.
+// Arranges the palettes so that as many squares as it can find share tiles. For as long as it
+// helps, it changes one palette, or moves the slots of several together. So its answer is good, but
+// not always the best.
 
 import ./color_groups { Colors, has_group, has_palette, holds, is_within, serve, union }
-import ./handheld { Palette, PaletteCount, has_no_repeats, palette_of, transparent }
+import ./handheld { Palette, PaletteCount, has_no_repeats, max_palettes, palette_of, transparent }
 import ./shapes { Coloring, arrangement_count, arrangements_in_any, fewest_arrangements }
 
 // What the palettes have to do.
@@ -87,12 +88,13 @@ fn colors_of(palette: Palette) -> Colors {
   palette.filter(color => color != transparent)
 }
 
-// Every way to put these colors in a palette's slots.
-fn orders_of(colors: Colors) -> List<Palette> {
-  claim every palette in result { has_no_repeats(palette) and is_within(colors, palette) }
+// Every way to move a palette's colors among its slots.
+fn orders_of(palette: Palette) -> List<Palette> {
+  proved require has_no_repeats(palette)
+  claim result.size == arrangement_count
+  claim every moved in result { has_no_repeats(moved) and is_within(palette, moved) }
 
-  slots = palette_of(colors)
-  slot_orders.map(order => [transparent, slots[order[0]], slots[order[1]], slots[order[2]]])
+  slot_orders.map(order => [transparent, palette[order[0]], palette[order[1]], palette[order[2]]])
 }
 
 // What could take a palette's place: its colors, or just those that it has to keep, in any order
@@ -114,14 +116,44 @@ fn Demand.replacements(self, palettes: [Palette], place: Size) -> Set<Palette> {
       has_no_repeats(palette) and every need in relying { is_within(need, palette) }
     }
 
-    for need in @needs { found.extend(orders_of(union(base, need) else base)) }
+    for need in @needs {
+      found.extend(orders_of(palette_of(union(base, need) else base)))
+    }
   }
 
   found
 }
 
+// Every way to move the slots of some of the palettes, all in the same way. Those go on sharing
+// tiles with each other, which they wouldn't if they were moved one at a time.
+fn joint_moves(palettes: [Palette]) -> List<List<Palette>> {
+  proved require palettes.size <= max_palettes
+    and every palette in palettes { has_no_repeats(palette) }
+  claim every moved in result {
+    moved.size == palettes.size and every at, palette in moved {
+      has_no_repeats(palette) and is_within(palettes[at], palette)
+    }
+  }
+
+  claim never panics
+
+  orders = palettes.map(palette => orders_of(palette))
+  var moves = List<List<Palette>>()
+
+  // This has a bit for each palette that moves. The last can stay, since moving all gains nothing.
+  for movers in 1..(1 << palettes.size) / 2 {
+    for order in 1..arrangement_count {
+      moves.push(List.filled_by(palettes.size, at => {
+        if (movers >> at) & 1 == 1 { orders[at][order] } else { palettes[at] }
+      }))
+    }
+  }
+
+  moves
+}
+
 fn Demand.improve(self, edit palettes: List<Palette>) {
-  proved require @is_consistent() and @is_met_by(palettes)
+  proved require @is_consistent() and @is_met_by(palettes) and palettes.size <= max_palettes
   claim never panics
   claim @is_met_by(palettes)
   claim palettes.size == old palettes.size
@@ -155,6 +187,18 @@ fn Demand.improve(self, edit palettes: List<Palette>) {
       }
 
       palettes[place] = winner
+    }
+
+    if best < before { continue }
+    for moved in joint_moves(palettes) {
+      invariant @is_met_by(palettes) and best == @score(palettes) and best.tiles <= first_tiles
+      invariant best <= before and palettes.size == old palettes.size
+
+      score = @score(moved)
+      if score < best {
+        best = score
+        palettes = moved
+      }
     }
 
     if best == before { return }
