@@ -71,6 +71,36 @@ test "a spare palette is spent on saving a tile, and on nothing else" {
   expect counts([marks([1, 2, 2]), marks([2, 1])]) == (2, 1)
 }
 
+// With all eight palettes, the search for these colors gets stuck a tile short.
+test "a full drawing that fits in fewer palettes isn't refused for being allowed more" {
+  painted: List<(Int, List<u8>)> = [
+    (3, [4, 1]),
+    (5, [2, 4, 1]),
+    (2, [3, 1, 4]),
+    (3, [2, 3]),
+    (1, [5]),
+    (8, [4, 3]),
+    (1, [3]),
+    (9, [1, 5, 3]),
+    (8, [5, 4]),
+    (5, [1, 3, 4]),
+    (9, [3, 4, 1]),
+    (10, [5, 2]),
+    (10, [3, 1]),
+    (8, [3, 1]),
+    (2, [3, 4, 1]),
+    (10, [4, 1]),
+    (6, [2, 5, 3]),
+    (3, [1, 2]),
+    (5, [5, 4, 2]),
+    (1, [2]),
+  ]
+
+  squares = painted.map(((shape, colors)) => painted_shape(shape, colors))
+    + List.filled_by(1016, at => numbered_shape(100 + at))
+  expect counts(squares, limit: each(7, 8)) == (1024, 6)
+}
+
 test "a flip that swaps two colors needs no second palette" {
   expect counts([marks([1, 0, 0, 0, 0, 0, 0, 2]), marks([2, 0, 0, 0, 0, 0, 0, 1])]) == (1, 1)
 }
