@@ -23,7 +23,8 @@
 - Recoloring swaps colors one for one. Transparency is never swapped with a color, and no palette has
   a color twice.
 - Saving a tile comes before saving a palette, so a spare palette may repeat another's colors in a
-  different order. `--palettes` limits that.
+  different order. `--palettes` limits that. Raising it never costs a tile, and more palettes are
+  only used if they save one.
 - A pinned tile is stored the way up that it was drawn, and all of its squares use one palette. Its
   slots may change from one packing to the next, so `pack` prints its palette.
 - Other tiles take the lowest numbers that aren't pinned, in the order that they first appear. A gap

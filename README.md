@@ -94,6 +94,7 @@ nothing is saved unless that check has passed.
   take one tile for each shape, on drawings whose shapes of two or three colors were painted through
   palettes that share no color. But it finds the palettes by a local search, so for other drawings
   different ones may take fewer tiles, and could even fit one that it refuses for want of tiles.
+- That allowing more palettes never costs a tile, and that more are only used if they save one.
 - Which squares lose when palettes or tiles run out, and that enough are blamed when tiles do.
 - The C code, including that the old unpacker reads a file as the proofs do.
 - The options, the exit codes, the rest of what's printed and its line numbers, and that the rest of

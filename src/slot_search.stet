@@ -267,8 +267,31 @@ fn Demand.search_from(self, groups: [Colors], limit: PaletteCount) -> List<Palet
   palettes
 }
 
+// Lower is better. Saving a tile comes before saving a palette.
+fn Demand.cost(self, palettes: [Palette]) -> (Int, Int) {
+  proved require @is_consistent() and serve(palettes, @needs)
+
+  (@score(palettes).tiles, palettes.size)
+}
+
 // The search starts from `groups`, and also from the old packer's palettes, so that it never ends
 // with more tiles than that does.
+fn Demand.search_within(self, groups: [Colors], limit: PaletteCount) -> List<Palette> {
+  proved require @is_consistent() and groups.size <= limit
+  proved require every need in @needs { has_group(need, groups) }
+  claim @is_met_by(result) and result.size <= limit
+  claim if @first_fit(limit) is some(old_groups) {
+    @score(result).tiles <= @score(palettes_for(old_groups, limit)).tiles
+  }
+
+  claim never panics
+
+  own = @search_from(groups, limit)
+  other = @search_from(@first_fit(limit) else return own, limit)
+  if @cost(other) < @cost(own) { other } else { own }
+}
+
+// Spare palettes can lead the search astray, so it's run with each lower limit too.
 pub fn arrange(demand: Demand, groups: [Colors], limit: PaletteCount) -> List<Palette> {
   proved require demand.is_consistent() and groups.size <= limit
   proved require every need in demand.needs { has_group(need, groups) }
@@ -279,8 +302,11 @@ pub fn arrange(demand: Demand, groups: [Colors], limit: PaletteCount) -> List<Pa
 
   claim never panics
 
-  own = demand.search_from(groups, limit)
-  other = demand.search_from(demand.first_fit(limit) else return own, limit)
-  is_better = (demand.score(other).tiles, other.size) < (demand.score(own).tiles, own.size)
-  if is_better { other } else { own }
+  var best = demand.search_within(groups, limit)
+  for lower in max(groups.size, 1)..limit {
+    other = demand.search_within(groups, lower)
+    if demand.cost(other) < demand.cost(best) { best = other }
+  }
+
+  best
 }
