@@ -13,3 +13,11 @@ code=0
 test "$code" -eq 1
 grep -q '^gaudy.txt:1: square 0,0 has 4 colors' err
 test ! -e gaudy.bg
+
+# A file that's sent to standard output is all that arrives there.
+"$PROGRAM" pack flags.txt -o /dev/stdout 2> err | cat > piped.bg
+cmp flags.bg piped.bg
+cmp out err
+"$PROGRAM" pack flags.txt -o /dev/fd/1 > redirected.bg 2> err
+cmp flags.bg redirected.bg
+cmp out err
