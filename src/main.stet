@@ -67,6 +67,8 @@ fn does_not_fit(source: cli.File, drawing: Drawing, why: packer.DoesNotFit) -> F
   Failure { trouble: :does_not_fit, message: report.misfits("{source}", drawing, why.misfits) }
 }
 
+fn standard_output() -> Path { "/dev/stdout" }
+
 fn pack(source: cli.File, options: Pack) {
   // It only saves a file that keeps the rules for what the drawing's text says.
   claim before io.save(_, saved) {
@@ -85,6 +87,14 @@ fn pack(source: cli.File, options: Pack) {
   // It only succeeds once it has saved, and saves only where it was told to.
   claim if succeeds { io.save returned _ }
   claim before io.save(path, _) { path == options.out.path() }
+
+  // Nothing that it prints can end up in the file.
+  claim never uses Stdout except [io.write_stdout]
+  claim before io.write_stdout(_) {
+    any io.is_same_file(first, second) returned false {
+      first == options.out.path() and second == standard_output()
+    }
+  }
 
   // If it says that the drawing doesn't fit, it has ground to, and has left the file alone.
   claim if fails Failure { trouble: :does_not_fit, .. } {
