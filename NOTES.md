@@ -37,4 +37,5 @@
   in its text is reported, and pinning a square twice is one.
 - Any line that begins with `pin` is read as pins, even with no space after that word.
 - `pack` replaces an existing file, but refuses to write over the drawing.
+- If `--out` is standard output, as `/dev/stdout` is, the summary goes to standard error.
 - `compare` exits with 0 if only the old packer gives up.

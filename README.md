@@ -54,7 +54,8 @@ for that drawing, when its bytes are read as FORMAT.md says:
 - A pinned square has its number and isn't flipped, and only squares with that pin have the number.
   They all use one palette.
 
-`pack` only succeeds once it has saved that file at `--out`, and the program saves no other.
+`pack` only succeeds once it has saved that file at `--out`, and the program saves no other. It only
+prints to standard output if `--out` is somewhere else.
 
 **Fitting** (src/refusals.stet). A drawing is packed if all of these are true:
 - Some choice of palettes, no more than you allowed, holds each square's colors.

@@ -119,8 +119,10 @@ fn pack(source: cli.File, options: Pack) {
     fail Failure { trouble: :wrong_file, message }
   }
 
+  is_streamed = io.is_same_file(options.out.path(), standard_output())
   io.save(options.out.path(), file)
-  io.write_stdout(report.summary(drawing, background, file.size))
+  summary = report.summary(drawing, background, file.size)
+  if is_streamed { io.print_error(summary.trim_end()) } else { io.write_stdout(summary) }
 }
 
 spec fn old_file_was_shown(drawing: Drawing) -> Bool {
