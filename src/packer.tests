@@ -101,6 +101,22 @@ test "a full drawing that fits in fewer palettes isn't refused for being allowed
   expect counts(squares, limit: each(7, 8)) == (1024, 6)
 }
 
+test "it makes a change that only saves a tile along with a later one" {
+  colors: List<List<u8>> = [[1, 4], [4, 1], [2, 7], [5, 1]]
+  expect counts(colors.map(own => painted_shape(0, own)), limit: 4).0 == 1
+}
+
+test "a palette gives up a color that another holds, to make room for one that saves a tile" {
+  squares = [
+    painted_shape(1, [1, 3]),
+    painted_shape(1, [3, 6]),
+    painted_shape(0, [1, 5]),
+    painted_shape(0, [3, 5]),
+  ]
+
+  expect counts(squares, limit: 2) == (2, 2)
+}
+
 test "a flip that swaps two colors needs no second palette" {
   expect counts([marks([1, 0, 0, 0, 0, 0, 0, 2]), marks([2, 0, 0, 0, 0, 0, 0, 1])]) == (1, 1)
 }
