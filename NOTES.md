@@ -8,6 +8,11 @@
   how a whole lake is animated at once. The artist asks for that sharing, and the packer adds none.
 - **Is comparing part of packing?** We made it a command of its own, so that a drawing that's too
   much for the old packer can still be packed.
+- **Must it find the fewest tiles possible?** We took it that a quick search will do. So now and then
+  a nearly full drawing is refused although other palettes would fit it, above all if its palettes
+  share colors. Trying every choice would end that, but could take far longer.
+- **Should a pin fix its colors' slots too?** The spec only says that it keeps its number. So an edit
+  anywhere in the drawing may move its slots, and the animation's frames then have to be made again.
 
 ## Rules that must always hold
 1. What the old unpacker shows is what I drew, in every pixel.
@@ -33,8 +38,10 @@
   a tie. A square is only named if its colors can't fit along with those that were kept.
 - When tiles run out, the squares of the least used tiles are named, and never a pinned one. Tiles
   are only counted once there's no trouble with colors or pins.
-- A drawing is at most 65,535 squares wide and high, as the file's header is. Only the first mistake
-  in its text is reported, and pinning a square twice is one.
+- A drawing is at most 65,535 squares wide and high, as the file's header is. Only one mistake in its
+  text is reported: the first line that can't be read, or else a wrong size, or else the first pin
+  that's outside the drawing or on a square that's already pinned.
+- If a pin's squares differ, those that aren't like the first in reading order are named.
 - Any line that begins with `pin` is read as pins, even with no space after that word.
 - `pack` replaces an existing file, but refuses to write over the drawing.
 - If `--out` is standard output, as `/dev/stdout` is, the summary goes to standard error.

@@ -96,7 +96,9 @@ nothing is saved unless that check has passed.
   palettes that share no color. But it finds the palettes by a local search, so for other drawings
   different ones may take fewer tiles, and could even fit one that it refuses for want of tiles.
 - That allowing more palettes never costs a tile, and that more are only used if they save one.
-- Which squares lose when palettes or tiles run out, and that enough are blamed when tiles do.
+- Which squares lose when palettes or tiles run out, and that enough are blamed when tiles do. Once a
+  drawing's colors don't fit, even for one square with four of them, the proofs would let any other
+  square be blamed for want of a palette.
 - The C code, including that the old unpacker reads a file as the proofs do.
 - The options, the exit codes, the rest of what's printed and its line numbers, and that the rest of
   the program doesn't panic.
