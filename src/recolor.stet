@@ -148,6 +148,7 @@ fn choose_for_shape(
 
   kept = fewest_arrangements(colorings.map((own, _) => arrangements_in_any(palettes, own)))
   for coloring, squares in colorings {
+    // The colorings that are done keep palettes that suit them.
     invariant every own, done in colorings {
       _rest.has(own)
         or every square in done { is_suited(drawing, square, palettes, choices[square]) }

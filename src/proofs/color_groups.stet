@@ -78,6 +78,7 @@ proof fn singles_can_trade(needs: [Colors], palettes: [Palette], a: u8, b: u8) {
   prove a != 0 and b != 0
   prove every need in needs { has_palette(need, traded) } by {
     if need.has(a) or need.has(b) {
+      // A need for one of the two colors moves to the palette that had the other.
       prove need.size == 1
       other = swap_color(need[0], a, b)
       if palettes.find_where(palette => palette.has(other)) is some(at) {
