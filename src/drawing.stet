@@ -1,6 +1,6 @@
 // A background as its artist drew it, and the text that it's kept in.
 
-import ./handheld { Extent, Pixels, TileNumber, area, side, transparent }
+import ./handheld { Extent, Pixels, TileNumber, area, max_frames, side, transparent }
 import ./rules
 import ./text_spec
 
@@ -10,11 +10,13 @@ pub type Drawing {
   pub readonly rows: Extent,
   pub readonly pixels: List<u8>,  // These are color numbers, row by row.
   pub readonly pins: Map<Size, TileNumber>,  // The keys are squares.
+  pub readonly frames: Map<TileNumber, List<Pixels>>,  // These were added, so they follow frame 0.
   top_lines: List<Int>,  // This is the line of the text on which each row of squares begins.
 } where pixels.size == columns * rows * side * side
   // Every pin is on a square that the drawing has, so none can be passed over.
   claim every square, _ in @pins { square < @columns * @rows }
   claim @top_lines.size == @rows
+  claim every tile, added in @frames { 0 < added.size < max_frames and @pins.values().has(tile) }
 
 pub fn Drawing.square_count(self) -> Size { @columns * @rows }
 
@@ -41,6 +43,11 @@ pub type Mistake =
   | bad_pin
   | pin_outside
   | pinned_twice
+  | bad_frame
+  | uneven_strip(found: Int, expected: Int)
+  | short_strip(height: Int)
+  | not_pinned(TileNumber)
+  | too_many_frames(TileNumber)
   | no_pixels
   | bad_size(width: Int, height: Int)
 
@@ -54,6 +61,12 @@ pub fn Mistake.message(self) -> Text {
     :bad_pin => "expected `pin TILE at COLUMN,ROW`, with a tile number from 0 to 1023"
     :pin_outside => "this pin is outside the drawing"
     :pinned_twice => "this square is already pinned"
+    :bad_frame => "expected `frame TILE`, with one or more tile numbers from 0 to 1023"
+    :uneven_strip(found, expected) =>
+      "this row has {found.with_noun("pixel", "pixels")}, but its strip of frames needs {expected}"
+    :short_strip(height) => "this strip of frames has only {height} of its {side} rows"
+    :not_pinned(tile) => "tile {tile} isn't pinned, so it can't have frames"
+    :too_many_frames(tile) => "tile {tile} has more than {max_frames} frames, counting frame 0"
     :no_pixels => "there are no pixels"
     :bad_size(width, height) =>
       "it's {width} by {height} pixels, but each side must be 1 to 65,535 whole squares of 8"
@@ -89,6 +102,38 @@ fn parse_pins(text: [u8], line: Int) -> List<Pin>? {
   }
 
   pins
+}
+
+// A `frame` line, and those of its rows that have been read.
+type Strip { line: Int, tiles: List<TileNumber>, rows: List<List<u8>> }
+
+spec fn Strip.written(self) -> text_spec.Strip { text_spec.Strip { tiles: @tiles, rows: @rows } }
+
+fn Strip.width(self) -> Int { @tiles.size * side }
+
+spec fn Strip.is_even(self) -> Bool {
+  @rows.size <= side and every row in @rows { row.size == @tiles.size * side }
+}
+
+// Reads what follows the word `frame`, as in "5 5 6".
+fn parse_tiles(text: [u8]) -> List<TileNumber>? {
+  claim (result is not none) == text_spec.are_tiles(text.word_list())
+  claim if result is some(tiles) {
+    tiles == text.word_list().map(word => text_spec.number(word))
+  }
+
+  var tiles = List<TileNumber>()
+  for word in text.words() { tiles.push(try TileNumber.of(try word.parse_digits(10))) }
+  if tiles.is_empty() { none } else { tiles }
+}
+
+// A strip has to have all of its rows before the next one, and before the end.
+fn end_strip(strips: [Strip]) {
+  claim succeeds == (strips.is_empty() or strips[strips.size - 1].rows.size >= side)
+
+  if strips.last() is some(strip) and strip.rows.size < side {
+    fail BadDrawing { line: strip.line, mistake: :short_strip(strip.rows.size) }
+  }
 }
 
 fn parse_color(word: [u8]) -> u8? {
@@ -147,6 +192,48 @@ fn place_pins(pins: [Pin], columns: Extent, rows: Extent) -> Map<Size, TileNumbe
   placed
 }
 
+// One square of a strip.
+type Frame { line: Int, tile: TileNumber, pixels: Pixels }
+
+spec fn Frame.written(self) -> text_spec.Frame { text_spec.Frame { tile: @tile, pixels: @pixels } }
+
+fn Strip.frames(self) -> List<Frame> {
+  proved require @is_even() and @rows.size == side
+  claim result.map(frame => frame.written()) == text_spec.frames_in(@written())
+  claim never panics
+
+  List.filled_by(@tiles.size, place => Frame {
+    line: @line,
+    tile: @tiles[place],
+    pixels: handheld.pixels_by(at => @rows[at / side][place * side + at % side]),
+  })
+}
+
+fn place_frames(frames: [Frame], pins: Map<Size, TileNumber>) -> Map<TileNumber, List<Pixels>> {
+  spec written = frames.map(frame => frame.written())
+  claim succeeds == text_spec.have_tiles(written, pins.values())
+  claim if succeeds {
+    text_spec.holds_frames(result, written)
+      and every tile, added in result { 0 < added.size < max_frames and pins.values().has(tile) }
+  }
+
+  pinned = Set.of(pins.values())
+  var placed = Map<TileNumber, List<Pixels>>()
+  for frame in frames {
+    if not pinned.has(frame.tile) {
+      fail BadDrawing { line: frame.line, mistake: :not_pinned(frame.tile) }
+    }
+
+    edit added = placed.get_or_insert(frame.tile, [])
+    added.push(frame.pixels)
+    if 1 + added.size > max_frames {
+      fail BadDrawing { line: frame.line, mistake: :too_many_frames(frame.tile) }
+    }
+  }
+
+  placed
+}
+
 const byte_order_mark = "\u{feff}"
 
 pub fn parse(text: [u8]) -> Drawing {
@@ -155,13 +242,15 @@ pub fn parse(text: [u8]) -> Drawing {
   claim if succeeds { text_spec.describes(text, result) }
 
   spec lines = text_spec.lines(text)
-  var pixels = List<u8>(), pins = List<Pin>(), top_lines = List<Int>()
+  var pixels = List<u8>(), pins = List<Pin>(), strips = List<Strip>(), top_lines = List<Int>()
   var width = 0, height = 0, line = 0
   for written in (text.strip_prefix(byte_order_mark) else text).split('\n') {
     invariant 0 <= line <= lines.size and _rest.remaining() == lines[line..]
     invariant pins.map(pin => pin.written()) == text_spec.pins(lines[..line])
-    invariant every done in lines[..line] {
-      if text_spec.is_pin_line(done) { text_spec.are_pins(text_spec.pin_words(done)) }
+    invariant every done in 0..line { text_spec.may_follow(lines[..done], lines[done]) }
+    invariant strips.map(strip => strip.written()) == text_spec.strips(lines[..line])
+    invariant every at, strip in strips {
+      strip.is_even() and (strip.rows.size == side or at == strips.size - 1)
     }
 
     invariant height == text_spec.rows(lines[..line]).size
@@ -176,10 +265,23 @@ pub fn parse(text: [u8]) -> Drawing {
       continue
     }
 
-    prove text_spec.rows(lines)
-      == text_spec.rows(lines[..line - 1]) + [content.word_list()] + text_spec.rows(lines[line..])
-    prove text_spec.rows(lines)[height] == content.word_list()
+    if content.strip_prefix("frame") is some(rest) {
+      end_strip(strips)
+      tiles = parse_tiles(rest) else fail BadDrawing { line, mistake: :bad_frame }
+      strips.push(Strip { line, tiles, rows: [] })
+      continue
+    }
+
     row = parse_row(content, line)
+    if edit strips.last() is some(strip) and strip.rows.size < side {
+      if row.size != strip.width() {
+        fail BadDrawing { line, mistake: :uneven_strip(row.size, strip.width()) }
+      }
+
+      strip.rows.push(row)
+      continue
+    }
+
     if height == 0 { width = row.size }
     if row.size != width {
       fail BadDrawing { line, mistake: :uneven_row(row.size, width) }
@@ -190,9 +292,12 @@ pub fn parse(text: [u8]) -> Drawing {
     height += 1
   }
 
+  end_strip(strips)
   if height == 0 { fail BadDrawing { line: none, mistake: :no_pixels } }
   (some(columns), some(rows)) = (extent_of(width), extent_of(height))
     else fail BadDrawing { line: none, mistake: :bad_size(width, height) }
 
-  Drawing { columns, rows, pixels, pins: place_pins(pins, columns, rows), top_lines }
+  placed = place_pins(pins, columns, rows)
+  frames = place_frames(strips.flat_map(strip => strip.frames()), placed)
+  Drawing { columns, rows, pixels, pins: placed, frames, top_lines }
 }

@@ -6,6 +6,7 @@ pub const side = 8  // Squares and tiles are this many pixels wide and high.
 pub const area = side * side
 pub const max_tiles = 1024
 pub const max_palettes = 8
+pub const max_frames = 255        // This is for one tile, and counts frame 0.
 pub const colors_per_palette = 3  // The fourth slot is kept for transparency.
 pub const transparent: u8 = 0
 

@@ -30,8 +30,13 @@ pub fn painted_shape(number: Int, colors: [u8]) -> Pixels {
 }
 
 // A drawing as a test means it, which is what results are compared with. The squares are row by
-// row, and each pin is a square and its tile number.
-pub data Art { columns: Int, squares: List<Pixels>, pins: List<(Int, Int)> }
+// row, each pin is a square and its tile number, and each frame is added to the tile that it names.
+pub data Art {
+  columns: Int,
+  squares: List<Pixels>,
+  pins: List<(Int, Int)>,
+  frames: List<(Int, Pixels)> = [],
+}
 
 fn Art.pixel_rows(self) -> List<List<u8>> {
   var rows = List<List<u8>>()
@@ -57,7 +62,18 @@ pub fn Art.text(self) -> Text {
     text.add("pin {tile} at {square % @columns},{square / @columns}\n")
   }
 
+  for frames in @frames.chunks(3) { text.add(strip_of(frames)) }
   text
+}
+
+// A `frame` line and its eight rows.
+pub fn strip_of(frames: [(Int, Pixels)]) -> Text {
+  tiles = frames.map(((tile, _)) => "{tile}").join(" ")
+  "frame {tiles}\n" + text_of(frames.map(((_, pixels)) => pixels))
+}
+
+pub fn Art.frames_added_to(self, tile: Int) -> List<Pixels> {
+  @frames.filter(((own, _)) => own == tile).map(((_, pixels)) => pixels)
 }
 
 pub fn Art.drawing(self) -> Drawing { drawing.parse(@text()) }
