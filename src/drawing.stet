@@ -1,6 +1,6 @@
 // A background as its artist drew it, and the text that it's kept in.
 
-import ./handheld { Extent, Pixels, TileNumber, area, max_frames, side, transparent }
+import ./handheld { Extent, Pixels, TileNumber, area, colors_in, max_frames, side, transparent }
 import ./rules
 import ./text_spec
 
@@ -11,12 +11,23 @@ pub type Drawing {
   pub readonly pixels: List<u8>,  // These are color numbers, row by row.
   pub readonly pins: Map<Size, TileNumber>,  // The keys are squares.
   pub readonly frames: Map<TileNumber, List<Pixels>>,  // These were added, so they follow frame 0.
+  frame_colors: Map<TileNumber, List<u8>>,  // These are found once, since many squares share a pin.
   top_lines: List<Int>,  // This is the line of the text on which each row of squares begins.
 } where pixels.size == columns * rows * side * side
   // Every pin is on a square that the drawing has, so none can be passed over.
   claim every square, _ in @pins { square < @columns * @rows }
   claim @top_lines.size == @rows
   claim every tile, added in @frames { 0 < added.size < max_frames and @pins.values().has(tile) }
+  claim every tile, _ in @frame_colors { @frames.has(tile) }
+  claim every tile, added in @frames {
+    @frame_colors.get(tile) is some(colors) and are_colors_of(colors, added)
+  }
+
+spec fn are_colors_of(colors: [u8], frames: [Pixels]) -> Bool {
+  colors.all_distinct(color => color) and every color: u8 {
+    colors.has(color) == (color != transparent and any frame in frames { frame.has(color) })
+  }
+}
 
 pub fn Drawing.square_count(self) -> Size { @columns * @rows }
 
@@ -30,6 +41,30 @@ pub fn Drawing.square(self, square: Size) -> Pixels {
   left = square % @columns * side
   top = square / @columns * side
   handheld.pixels_by(at => @pixels[(top + at / side) * @width() + left + at % side])
+}
+
+pub fn Drawing.is_animated(self, square: Size) -> Bool {
+  @pins.get(square) is some(tile) and @frames.has(tile)
+}
+
+// The colors that a square's palette has to hold: its own, and then any that its frames add.
+pub fn Drawing.colors_of(self, square: Size) -> List<u8> {
+  require square < @square_count()
+  claim result.all_distinct(color => color)
+  claim every color: u8 {
+    result.has(color)
+      == (color != transparent
+        and (@square(square).has(color)
+          or any frame in rules.added_frames(self, square) { frame.has(color) }))
+  }
+
+  claim if not @pins.has(square) { result == colors_in(@square(square)) }
+  claim never panics
+
+  own = colors_in(@square(square))
+  tile = @pins.get(square) else return own
+  added = @frame_colors.get(tile) else return own
+  own + added.filter(color => not own.has(color))
 }
 
 // Names a square by its column and row, as a pin does.
@@ -234,6 +269,20 @@ fn place_frames(frames: [Frame], pins: Map<Size, TileNumber>) -> Map<TileNumber,
   placed
 }
 
+fn colors_by_tile(frames: Map<TileNumber, List<Pixels>>) -> Map<TileNumber, List<u8>> {
+  claim every tile, _ in result { frames.has(tile) }
+  claim every tile, added in frames {
+    result.get(tile) is some(colors) and are_colors_of(colors, added)
+  }
+
+  var colors = Map<TileNumber, List<u8>>()
+  for tile, added in frames {
+    colors[tile] = colors_in(added.flat_map(frame => colors_in(frame)))
+  }
+
+  colors
+}
+
 const byte_order_mark = "\u{feff}"
 
 pub fn parse(text: [u8]) -> Drawing {
@@ -299,5 +348,13 @@ pub fn parse(text: [u8]) -> Drawing {
 
   placed = place_pins(pins, columns, rows)
   frames = place_frames(strips.flat_map(strip => strip.frames()), placed)
-  Drawing { columns, rows, pixels, pins: placed, frames, top_lines }
+  Drawing {
+    columns,
+    rows,
+    pixels,
+    pins: placed,
+    frames,
+    frame_colors: colors_by_tile(frames),
+    top_lines,
+  }
 }

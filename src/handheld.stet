@@ -25,13 +25,13 @@ pub fn pixels_by(color_at: fn(Int) -> u8) -> Pixels {
   pixels
 }
 
-// Lists a square's colors in the order that they first appear, leaving out transparency.
-pub fn colors_in(pixels: Pixels) -> List<u8> {
+// Lists colors in the order that they first appear, leaving out transparency.
+pub fn colors_in(pixels: [u8]) -> List<u8> {
   claim every color: u8 {
     result.has(color) == (color != transparent and pixels.has(color))
   }
 
-  claim result.all_distinct(color => color) and result.size <= area
+  claim result.all_distinct(color => color) and result.size <= pixels.size
 
   var colors = List<u8>()
   for color in pixels {

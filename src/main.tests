@@ -2,8 +2,9 @@
 import server/scenarios {
   CommandResult, check_all_or_nothing, read_file, read_file_bytes, run_command, write_file,
 }
+import ./handheld { Pixels }
 import ./legacy { Legacy }
-import ./sketches { Art, marks, mirrored, numbered_shape, text_of }
+import ./sketches { Art, marks, mirrored, numbered_shape, strip_of, text_of }
 
 // Runs a test's commands on a machine that has a drawing, and a file from an earlier run.
 fn with_tool(scene: fn()) {
@@ -221,5 +222,51 @@ test "the README's drawing shares tiles between flipped and recolored trees" wit
 
         """,
     }
+  })
+}
+
+// A square that's drawn as rows of digits and dots.
+fn picture(rows: Str) -> Pixels {
+  marks(rows.bytes.filter(c => c != ' ').map(c => if c == '.' { 0 } else { c - '0' }))
+}
+
+const wall: Pixels = [4; 64]
+const flame = picture("........ ...1.... ...11... ..111... ..1111.. .111111. .111111. ..1111..")
+const flare = picture("....1... ....1... ...11... ...111.. ..1121.. .112211. .112211. ..1111..")
+const ember = picture("........ ........ ..2..... ..22.... ..232... .22332.. .233332. ..2222..")
+
+fn torch_by_a_wall() -> Text {
+  strip_of([(0, flare)]) + text_of([flame, wall], [(0, 0)]) + strip_of([(0, ember)])
+}
+
+test "compare makes room for the frames' colors, and gives the old packer none" with scenarios {
+  with_tool(() => {
+    write_file("art", torch_by_a_wall())
+    expect run_command("compare art") == CommandResult {
+      stdout: """
+        packer  tiles  palettes  bytes  result
+        old         2         1     52  matches the drawing
+        new         2         2     56  matches the drawing
+
+        """,
+    }
+  })
+}
+
+test "only an animated square is said to have too many colors with its frames" with scenarios {
+  with_tool(() => {
+    gaudy = marks([1, 2, 3, 4])
+    squares = [gaudy, flame, gaudy, gaudy]
+    frames = strip_of([(7, ember), (7, wall), (9, flame)])
+    write_file("art", text_of(squares, [(1, 7), (2, 8), (3, 9)]) + frames)
+    ran = run_command("compare art")
+    expect ran.exit_code == 1 and ran.stderr == """
+      art:1: square 0,0 has 4 colors (1 2 3 4), but a palette holds 3
+      art:1: square 1,0 has 4 colors with its frames (1 2 3 4), but a palette holds 3
+      art:1: square 2,0 has 4 colors (1 2 3 4), but a palette holds 3
+      art:1: square 3,0 has 4 colors with its frames (1 2 3 4), but a palette holds 3
+      art: 4 squares don't fit
+
+      """
   })
 }

@@ -111,6 +111,15 @@ test "it takes no more tiles than the old packer, with any colors and pins" (
   expect_no_worse(as_far_as_it_fits(any_art(edit rng, limit), limit), limit)
 }
 
+test "frames that add no color leave the background as it was" (seed: u64, limit: PaletteCount) {
+  set_time_limit(120s)
+  var rng = random.new(seed)
+  still = as_far_as_it_fits(any_art(edit rng, limit), limit)
+  frames = still.pins.map(((square, tile)) => (tile, marks(still.squares[square].reversed())))
+  expect packer.pack(Art { ..still, frames }.drawing(), limit).encode()
+    == packer.pack(still.drawing(), limit).encode()
+}
+
 test "it packs what leaves the old packer no tile to spare" {
   set_time_limit(120s)
   var rng = random.new(each(0..3))

@@ -3,7 +3,7 @@
 import ./background { Background }
 import ./color_groups { Colors, has_group, has_palette, holds, is_within }
 import ./drawing { Drawing }
-import ./handheld { Palette, PaletteCount, TileNumber, colors_in, colors_per_palette }
+import ./handheld { Palette, PaletteCount, TileNumber, colors_per_palette }
 import ./recolor
 import ./refusals
 import ./rules
@@ -120,16 +120,15 @@ fn color_misfits(colors: [List<u8>], groups: [Colors]) -> List<Misfit> {
   misfits
 }
 
-// Returns a square's colors in ascending order.
+// Returns a square's colors, with its frames', in ascending order.
 fn need_of(drawing: Drawing, square: Size) -> List<u8> {
   require square < drawing.square_count()
   claim is_need_of(result, drawing, square)
-  claim is_within(colors_in(drawing.square(square)), result)
+  claim is_within(drawing.colors_of(square), result)
   claim never panics
 
-  pixels = drawing.square(square)
-  need = colors_in(pixels).sorted()
-  prove every color: u8 { need.has(color) == (color != 0 and pixels.has(color)) }
+  spec pixels = drawing.square(square)
+  need = drawing.colors_of(square).sorted()
   prove every palette: Palette {
     if is_within(need, palette) { refusals.can_show(palette, drawing, square) }
   } by {
@@ -147,7 +146,7 @@ fn need_of(drawing: Drawing, square: Size) -> List<u8> {
   need
 }
 
-spec fn is_need_of(need: [u8], drawing: Drawing, square: Int) -> Bool {
+spec fn is_need_of(need: [u8], drawing: Drawing, square: Size) -> Bool {
   need.all_distinct(color => color) and not need.has(0) and every palette: Palette {
     refusals.can_show(palette, drawing, square) == is_within(need, palette)
       and (need.size <= 3 or not is_within(need, palette))
@@ -160,7 +159,7 @@ fn group_colors(drawing: Drawing, limit: PaletteCount) -> (List<Colors>, List<Mi
   claim refusals.colors_fit(drawing, limit, squares_of(result.1))
   claim every misfit in result.1 { misfit.is_fair(drawing, limit) }
   claim every square in 0..drawing.square_count() {
-    has_group(colors_in(drawing.square(square)), result.0)
+    has_group(drawing.colors_of(square), result.0)
       or any misfit in result.1 { misfit.square == square }
   }
 

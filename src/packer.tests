@@ -1,8 +1,8 @@
 import ./handheld { Pixels }
 import ./legacy { Legacy }
 import ./sketches {
-  FewRows, Sketches, art_from, drawing_of, expect_rules_kept, marks, mirrored, numbered_shape,
-  painted_shape,
+  Art, FewRows, FrameSketches, Sketches, art_from, drawing_of, expect_rules_kept, marks, mirrored,
+  numbered_shape, painted_shape,
 }
 
 test "a packed file keeps the spec's rules" (
@@ -162,5 +162,74 @@ test "each square that's unlike the first with its pin is reported" {
 test "a square is reported if there's no tile left for it" {
   expect pack(drawing_of(List.filled_by(1025, numbered_shape)), 8) fails DoesNotFit {
     misfits: [Misfit { square: 1024, reason: :no_tile }],
+  }
+}
+
+test "a pinned square passes over a palette that lacks its frames' colors" {
+  art = Art {
+    columns: 3,
+    squares: [marks([1, 2, 3]), marks([1]), marks([1])],
+    pins: [(1, 0), (2, 1)],
+    frames: [(0, marks([4])), (0, marks([5, 1]))],
+  }
+
+  background = pack(art.drawing(), 8)
+  expect background.palettes == [[0, 1, 2, 3], [0, 1, 4, 5]] and background.tile_count() == 3
+  expect background.map.map(placement => placement.palette) == [0, 1, 0]
+}
+
+test "frames' colors count for each square with their pin, in naming misfits" {
+  art = Art {
+    columns: 7,
+    squares: [marks([7]), marks([7]), marks([]), marks([]), marks([]), marks([5]), marks([5])],
+    pins: [(2, 0), (3, 0), (4, 0), (5, 1), (6, 1)],
+    frames: [(0, marks([3, 2])), (1, marks([4, 6])), (0, marks([1])), (1, marks([2]))],
+  }
+
+  expect pack(art.drawing(), 1) fails DoesNotFit {
+    misfits: [
+      Misfit { square: 0, reason: :no_palette([7]) },
+      Misfit { square: 1, reason: :no_palette([7]) },
+      Misfit { square: 5, reason: :too_many_colors([2, 4, 5, 6]) },
+      Misfit { square: 6, reason: :too_many_colors([2, 4, 5, 6]) },
+    ],
+  }
+}
+
+// The model tries every way to put each need in a palette.
+fn could_hold(needs: [Set<u8>], palettes: [Set<u8>]) -> Bool {
+  need = needs.first() else return true
+  if palettes.any(palette => palette.has_all(need)) { return could_hold(needs[1..], palettes) }
+  for at, palette in palettes {
+    var grown = palettes.list()
+    grown[at] = palette.union(need)
+    if grown[at].size <= 3 and could_hold(needs[1..], grown) { return true }
+  }
+
+  false
+}
+
+type FewPalettes = Int where 1 <= it <= 4
+
+test "a drawing is refused just when no palettes hold its colors along with its frames'" (
+  sketches: Sketches,
+  frames: FrameSketches,
+  limit: FewPalettes,
+) {
+  art = art_from(sketches, 1).with_frames(frames.first_items(each(1, 2, 5)))
+  needs = List.filled_by(art.squares.size, square => {
+    Set.of(art.frames_of(square).flat_map(frame => frame.filter(color => color != 0)))
+  })
+
+  fits = could_hold(needs, List.filled(limit, Set<u8>()))
+  background = pack(art.drawing(), limit) catch DoesNotFit(_) {
+    expect not fits
+    return
+  }
+
+  expect fits
+  expect_rules_kept(background.encode(), art, limit)
+  for square, need in needs {
+    expect Set.of(background.palettes[background.map[square].palette]).has_all(need)
   }
 }

@@ -3,7 +3,7 @@
 import ./background { PaletteNumber }
 import ./color_groups { Colors, has_group, has_palette, holds, is_within }
 import ./drawing { Drawing }
-import ./handheld { Palette, PaletteCount, Pixels, Tile, colors_in, max_palettes }
+import ./handheld { Palette, PaletteCount, Tile, max_palettes }
 import ./shapes {
   Coloring, arrangements_in, arrangements_in_any, fewest_arrangements, is_coloring_of,
 }
@@ -19,8 +19,7 @@ type Survey = Map<Tile, Colorings>
 spec fn are_colorings_of(colorings: Colorings, drawing: Drawing) -> Bool {
   colorings.size > 0 and every coloring, squares in colorings {
     squares.size > 0 and every square in squares {
-      square < drawing.square_count()
-        and is_coloring_of(coloring, colors_in(drawing.square(square)))
+      square < drawing.square_count() and is_coloring_of(coloring, drawing.colors_of(square))
     }
   }
 }
@@ -49,13 +48,11 @@ spec fn lists(survey: Survey, square: Int) -> Bool {
 }
 
 spec fn has_few_colors(drawing: Drawing) -> Bool {
-  every square in 0..drawing.square_count() { colors_in(drawing.square(square)).size <= 3 }
+  every square in 0..drawing.square_count() { drawing.colors_of(square).size <= 3 }
 }
 
 spec fn suit(palettes: [Palette], drawing: Drawing) -> Bool {
-  every square in 0..drawing.square_count() {
-    has_palette(colors_in(drawing.square(square)), palettes)
-  }
+  every square in 0..drawing.square_count() { has_palette(drawing.colors_of(square), palettes) }
 }
 
 fn survey_of(drawing: Drawing) -> Survey {
@@ -98,13 +95,12 @@ fn first_palette(palettes: [Palette], suits: fn(Palette) -> Bool) -> PaletteNumb
   palettes.find_where(suits) else panic("some palette suits each square")
 }
 
-// This depends only on the pixels, so all the squares of one pin get the same palette.
-fn pinned_choice(pixels: Pixels, palettes: [Palette]) -> PaletteNumber {
-  proved require palettes.size <= max_palettes and has_palette(colors_in(pixels), palettes)
-  claim result < palettes.size and is_within(colors_in(pixels), palettes[result])
+// This depends only on the colors, so all the squares of one pin get the same palette.
+fn pinned_choice(colors: [u8], palettes: [Palette]) -> PaletteNumber {
+  proved require palettes.size <= max_palettes and has_palette(colors, palettes)
+  claim result < palettes.size and is_within(colors, palettes[result])
   claim never panics
 
-  colors = colors_in(pixels)
   first_palette(palettes, palette => holds(palette, colors))
 }
 
@@ -142,7 +138,7 @@ fn choose_for_shape(
   claim never panics
 
   prove every coloring, squares in colorings { arrangements_in_any(palettes, coloring) != 0 } by {
-    spec need = colors_in(drawing.square(squares[0]))
+    spec need = drawing.colors_of(squares[0])
     shapes.has_an_arrangement(coloring, need, palettes)
   }
 
@@ -156,7 +152,7 @@ fn choose_for_shape(
 
     choice = first_palette(palettes, palette => (arrangements_in(palette, coloring) & kept) != 0)
     prove every square in squares { is_suited(drawing, square, palettes, choice) } by {
-      shapes.has_every_color(coloring, colors_in(drawing.square(square)), palettes[choice])
+      shapes.has_every_color(coloring, drawing.colors_of(square), palettes[choice])
     }
 
     assign(squares, choice, edit choices)
@@ -201,7 +197,7 @@ fn choose_palettes(drawing: Drawing, survey: Survey, palettes: [Palette]) -> Lis
 
   List.filled_by(choices.size, square => {
     if drawing.pins.has(square) {
-      pinned_choice(drawing.square(square), palettes)
+      pinned_choice(drawing.colors_of(square), palettes)
     } else {
       choices[square]
     }
@@ -210,10 +206,10 @@ fn choose_palettes(drawing: Drawing, survey: Survey, palettes: [Palette]) -> Lis
 
 spec fn are_needs_of(needs: [Colors], drawing: Drawing) -> Bool {
   every need in needs {
-    any square in 0..drawing.square_count() { need == colors_in(drawing.square(square)) }
+    any square in 0..drawing.square_count() { need == drawing.colors_of(square) }
   }
     and every square in 0..drawing.square_count() {
-      any need in needs { need == colors_in(drawing.square(square)) }
+      any need in needs { need == drawing.colors_of(square) }
     }
 }
 
@@ -223,7 +219,7 @@ fn needs_of(drawing: Drawing) -> List<Colors> {
   claim never panics
 
   var needs = Set<Colors>()
-  for square in 0..drawing.square_count() { needs.add(colors_in(drawing.square(square))) }
+  for square in 0..drawing.square_count() { needs.add(drawing.colors_of(square)) }
   needs.keys()
 }
 
@@ -265,7 +261,7 @@ fn demand_of(drawing: Drawing, survey: Survey) -> Demand {
     prove every coloring, _ in colorings {
       any need in needs { is_coloring_of(coloring, need) }
     } by {
-      prove is_coloring_of(coloring, colors_in(drawing.square(colorings[coloring][0])))
+      prove is_coloring_of(coloring, drawing.colors_of(colorings[coloring][0]))
     }
 
     families.increment(family_of(colorings, edit places))
@@ -284,7 +280,7 @@ pub spec fn pins_are_alike(drawing: Drawing) -> Bool {
 
 pub fn plan(drawing: Drawing, groups: [Colors], limit: PaletteCount) -> Plan {
   proved require every square in 0..drawing.square_count() {
-    has_group(colors_in(drawing.square(square)), groups)
+    has_group(drawing.colors_of(square), groups)
   }
 
   proved require groups.size <= limit
@@ -295,12 +291,9 @@ pub fn plan(drawing: Drawing, groups: [Colors], limit: PaletteCount) -> Plan {
   claim every palette in result.palettes { handheld.has_no_repeats(palette) }
   claim if pins_are_alike(drawing) { tileset.pins_agree(drawing, result) }
 
-  prove every square in 0..drawing.square_count() {
-    colors_in(drawing.square(square)).size <= 3
-  } by {
-    if groups.first_where(group => is_within(colors_in(drawing.square(square)), group))
-        is some(group) {
-      pigeonhole(colors_in(drawing.square(square)), color => color, group)
+  prove every square in 0..drawing.square_count() { drawing.colors_of(square).size <= 3 } by {
+    if groups.first_where(group => is_within(drawing.colors_of(square), group)) is some(group) {
+      pigeonhole(drawing.colors_of(square), color => color, group)
     }
   }
 

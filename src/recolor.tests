@@ -1,5 +1,5 @@
 import ./sketches { Sketch, drawing_of, marks, mirrored, upside_down }
-import ./handheld { Pixels }
+import ./handheld { Pixels, colors_in }
 
 // The model tries every palette for every square, and counts the tiles that differ under any flip.
 fn fewest_tiles(squares: [Pixels], palettes: [Palette], tiles: [Pixels] = []) -> Int? {

@@ -1,14 +1,18 @@
-// The only grounds on which a drawing may be refused, stated of its pixels and pins. Only claims
-// use these.
+// The only grounds on which a drawing may be refused, stated of its pixels, pins and frames. Only
+// claims use these.
 
 import ./drawing { Drawing }
 import ./handheld { Palette, TileNumber }
-import ./rules { drawn }
+import ./rules { added_frames, drawn }
 
-pub spec fn can_show(palette: Palette, drawing: Drawing, square: Int) -> Bool {
+// The palette has every color of the square, and of its frames.
+pub spec fn can_show(palette: Palette, drawing: Drawing, square: Size) -> Bool {
   every at in 0..64 {
     any color in palette { color == drawn(drawing, square, at) }
   }
+    and every frame in added_frames(drawing, square) {
+      every color in frame { palette.has(color) }
+    }
 }
 
 pub spec fn can_show_the_rest(palettes: [Palette], drawing: Drawing, left_out: [Size]) -> Bool {

@@ -2,12 +2,18 @@
 
 import ./drawing { Drawing }
 import ./file_spec
+import ./handheld { Pixels }
 
 // The color that was drawn at a position in a square.
 pub spec fn drawn(drawing: Drawing, square: Int, at: Int) -> Int {
   x = square % drawing.columns * 8 + at % 8
   y = square / drawing.columns * 8 + at / 8
   file_spec.byte(drawing.pixels, y * (drawing.columns * 8) + x)
+}
+
+// The frames that follow frame 0 in a square. There are none unless it's animated.
+pub spec fn added_frames(drawing: Drawing, square: Size) -> List<Pixels> {
+  if drawing.pins.get(square) is some(pin) { drawing.frames.get(pin) else [] } else { [] }
 }
 
 pub spec fn shows_every_pixel(file: [u8], drawing: Drawing) -> Bool {

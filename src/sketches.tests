@@ -133,6 +133,26 @@ pub fn art_from(sketches: Sketches, rows: FewRows) -> Art {
   Art { columns, squares, pins }
 }
 
+pub type FrameSketches = List<(Sketch, FewPins)>
+
+// Adds the frames whose tiles are pinned.
+pub fn Art.with_frames(self, sketches: FrameSketches) -> Art {
+  frames = sketches
+    .filter(((_, tile)) => @pins.any(((_, pin)) => pin == tile))
+    .map(((sketch, tile)) => (Int(tile), sketch.pixels()))
+  Art { ..self, frames }
+}
+
+// What a square shows at each step, from frame 0.
+pub fn Art.frames_of(self, square: Int) -> List<Pixels> {
+  var frames: List<Pixels> = [@squares[square]]
+  for (pinned, tile) in @pins {
+    if pinned == square { frames.append(@frames_added_to(tile)) }
+  }
+
+  frames
+}
+
 pub fn map_entries(file: [u8], art: Art) -> List<Int> {
   file.last_items(2 * art.squares.size).chunks(2).map(pair => pair[0] + 256 * Int(pair[1]))
 }

@@ -5,7 +5,7 @@ import ./color_groups { is_within }
 import ./drawing { Drawing }
 import ./file_spec
 import ./handheld {
-  Flip, Palette, Tile, TileNumber, area, colors_in, flipped, max_palettes, max_tiles, tile_of,
+  Flip, Palette, Tile, TileNumber, area, flipped, max_palettes, max_tiles, tile_of,
 }
 import ./refusals
 import ./rules
@@ -13,11 +13,11 @@ import ./rules
 // The palettes, and the one that each square is drawn through.
 pub data Plan { palettes: List<Palette>, choices: List<PaletteNumber> }
 
-// The chosen palette has all of the square's colors.
+// The chosen palette has all of the square's colors, and its frames'.
 pub spec fn is_suited(drawing: Drawing, square: Int, palettes: [Palette], choice: Int) -> Bool {
   0 <= square < drawing.square_count()
     and 0 <= choice < palettes.size
-    and is_within(colors_in(drawing.square(square)), palettes[choice])
+    and is_within(drawing.colors_of(square), palettes[choice])
 }
 
 pub spec fn are_suited(drawing: Drawing, palettes: [Palette], choices: [PaletteNumber]) -> Bool {
