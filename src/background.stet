@@ -16,7 +16,7 @@ pub data Background {
   map: List<Placement>,
 }
 
-const bytes_per_tile = 16
+pub const bytes_per_tile = 16
 
 // The number of tiles in the file, including those that fill gaps.
 pub fn Background.tile_count(self) -> Int {
@@ -36,7 +36,7 @@ pub spec fn Background.is_complete(self) -> Bool {
   }
 }
 
-fn tile_byte(tile: Tile, place: Size) -> u8 {
+pub fn tile_byte(tile: Tile, place: Size) -> u8 {
   require place < bytes_per_tile
   claim every pixel in 0..4 { file_spec.two_bits(result, pixel) == tile[place * 4 + pixel] }
 

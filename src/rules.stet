@@ -2,6 +2,7 @@
 
 import ./drawing { Drawing }
 import ./file_spec
+import ./frames_spec
 import ./handheld { Pixels }
 
 // The color that was drawn at a position in a square.
@@ -84,4 +85,31 @@ pub spec fn all_hold(file: [u8], drawing: Drawing, palette_limit: Int) -> Bool {
     and repeats_no_color(file)
     and keeps_pins(file, drawing)
     and gives_each_pin_one_palette(file, drawing)
+}
+
+// The color that was drawn for a step. A square that isn't animated has only frame 0.
+pub spec fn drawn_at_step(drawing: Drawing, step: Int, square: Size, at: Int) -> Int {
+  added = added_frames(drawing, square)
+  frame = frames_spec.frame_at_step(step, 1 + added.size)
+  if frame == 0 { drawn(drawing, square, at) } else { file_spec.byte(added[frame - 1], at) }
+}
+
+pub spec fn shows_step(played: [u8], drawing: Drawing, step: Int) -> Bool {
+  file_spec.is_well_formed(played)
+    and file_spec.columns(played) == drawing.columns
+    and file_spec.rows(played) == drawing.rows
+    and every square in 0..drawing.columns * drawing.rows {
+      every at in 0..64 {
+        color = drawn_at_step(drawing, step, square, at)
+        file_spec.color(played, square, at) == color
+          and (file_spec.slot(played, square, at) == 0) == (color == 0)
+      }
+    }
+}
+
+// The frames go with this background, and at every step the two show what was drawn for it.
+pub spec fn plays_every_step(frames: [u8], file: [u8], drawing: Drawing) -> Bool {
+  frames_spec.belong_to(frames, file) and every step: Int, played: List<u8> {
+    if frames_spec.is_at_step(played, file, frames, step) { shows_step(played, drawing, step) }
+  }
 }

@@ -153,6 +153,27 @@ pub fn Art.frames_of(self, square: Int) -> List<Pixels> {
   frames
 }
 
+// Leaves out each frame that would give its tile a fourth color.
+pub fn Art.within_three_colors(self) -> Art {
+  var art = Art { ..self, frames: [] }
+  for (tile, frame) in @frames {
+    (square, _) = @pins.first_where(((_, pin)) => pin == tile) else panic("frames have pins")
+    pixels = (art.frames_of(square) + [frame]).flat_map(own => own.list())
+    if handheld.colors_in(pixels).size <= 3 { art.frames.push((tile, frame)) }
+  }
+
+  art
+}
+
+pub fn Art.at_step(self, step: Int) -> Art {
+  squares = List.filled_by(@squares.size, square => {
+    frames = @frames_of(square)
+    frames[step.floor_mod(frames.size)]
+  })
+
+  Art { columns: @columns, squares, pins: [] }
+}
+
 pub fn map_entries(file: [u8], art: Art) -> List<Int> {
   file.last_items(2 * art.squares.size).chunks(2).map(pair => pair[0] + 256 * Int(pair[1]))
 }
