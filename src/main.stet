@@ -1,10 +1,12 @@
-// tilepack pack DRAWING --out FILE
+// tilepack pack DRAWING --out FILE [--frames FILE]
 // tilepack compare DRAWING
 //
 // This module reads and writes the files. README.md describes the commands.
 import cli
+import file_details
 import io
 import unicode
+import ./animation
 import ./comparison { Outcome, says_it_matches, was_shown }
 import ./drawing { Drawing }
 import ./handheld { PaletteCount, max_palettes }
@@ -30,6 +32,7 @@ type Command =
 
 data Pack {
   out: cli.File,                          // the file to write
+  frames: cli.File?,                      // the file to write the animated tiles' frames to
   palettes: PaletteCount = max_palettes,  // use at most N palettes
 }
 
@@ -38,7 +41,11 @@ data Compare {
 }
 
 Options is cli.Cli { command as "COMMAND" }
-Pack is cli.Cli { out as "-o --out FILE", palettes as "-p --palettes N" }
+
+Pack is cli.Cli {
+  out as "-o --out FILE", frames as "--frames FILE", palettes as "-p --palettes N"
+}
+
 Compare is cli.Cli { palettes as "-p --palettes N" }
 
 table Trouble  | exit_code: u8 {
@@ -48,6 +55,10 @@ table Trouble  | exit_code: u8 {
 }
 
 type Failure { trouble: Trouble, message: Text }
+
+fn bad_input(file: cli.File, problem: Str) -> Failure {
+  Failure { trouble: :bad_input, message: "{file}: {problem}" }
+}
 
 fn read_drawing(source: cli.File) -> Drawing {
   claim if succeeds {
@@ -69,44 +80,91 @@ fn does_not_fit(source: cli.File, drawing: Drawing, why: packer.DoesNotFit) -> F
 
 fn standard_output() -> Path { "/dev/stdout" }
 
+// The file needn't exist yet, and a link may lead to where it will be.
+fn name_one_file(first: Path, second: Path) -> Bool {
+  if io.is_same_file(first, second) { return true }
+  (one, other) = (file_details.resolve_link(first), file_details.resolve_link(second))
+  io.is_within(one, other) and io.is_within(other, one)
+}
+
+// Refuses options with which the drawing, its frames or its background would be lost.
+fn check_outputs(source: cli.File, drawing: Drawing, options: Pack) {
+  claim if succeeds { options.frames is not none or drawing.frames.is_empty() }
+
+  if io.is_same_file(source.path(), options.out.path()) {
+    fail bad_input(source, "--out would overwrite the drawing")
+  }
+
+  if options.frames is some(frames) {
+    if io.is_same_file(source.path(), frames.path()) {
+      fail bad_input(source, "--frames would overwrite the drawing")
+    }
+
+    if name_one_file(options.out.path(), frames.path()) {
+      fail bad_input(source, "--frames and --out name the same file")
+    }
+  } else if not drawing.frames.is_empty() {
+    fail bad_input(source, "it has frames, so --frames has to name a file for them")
+  }
+}
+
+spec fn is_not_streamed(path: Path) -> Bool {
+  any io.is_same_file(first, second) returned false {
+    first == path and second == standard_output()
+  }
+}
+
+spec fn are_frames_for(file: [u8], art: Drawing, options: Pack, path: Path, saved: [u8]) -> Bool {
+  options.frames is some(frames)
+    and path == frames.path()
+    and rules.plays_every_step(saved, file, art)
+}
+
 fn pack(source: cli.File, options: Pack) {
-  // It only saves a file that keeps the rules for what the drawing's text says.
-  claim before io.save(_, saved) {
+  // It only saves a background that keeps the rules for what the drawing's text says, and that the
+  // old unpacker has shown too, or else the frames for one. Each goes only where it was told to.
+  claim before io.save(path, saved) {
     any read_drawing(from) returned art {
-      from == source and rules.all_hold(saved, art, options.palettes)
+      from == source
+        and any Legacy.unpack(file) returned shown {
+          rules.all_hold(file, art, options.palettes)
+            and shown.pixels == art.pixels
+            and ((path == options.out.path() and saved == file)
+              or are_frames_for(file, art, options, path, saved))
+        }
     }
   }
 
-  // The old unpacker has shown that drawing too.
-  claim before io.save(_, saved) {
+  // It only succeeds once it has saved the background, and the frames if there are any or they were
+  // asked for.
+  claim if succeeds {
     any read_drawing(_) returned art {
-      any Legacy.unpack(checked) returned shown { checked == saved and shown.pixels == art.pixels }
+      any io.save(out, file) returned _ {
+        out == options.out.path()
+          and rules.all_hold(file, art, options.palettes)
+          and ((options.frames is none and art.frames.is_empty())
+            or any io.save(path, saved) returned _ {
+              are_frames_for(file, art, options, path, saved)
+            })
+      }
     }
   }
 
-  // It only succeeds once it has saved, and saves only where it was told to.
-  claim if succeeds { io.save returned _ }
-  claim before io.save(path, _) { path == options.out.path() }
-
-  // Nothing that it prints can end up in the file.
+  // Nothing that it prints can end up in either file.
   claim never uses Stdout except [io.write_stdout]
   claim before io.write_stdout(_) {
-    any io.is_same_file(first, second) returned false {
-      first == options.out.path() and second == standard_output()
-    }
+    is_not_streamed(options.out.path())
+      and if options.frames is some(frames) { is_not_streamed(frames.path()) }
   }
 
-  // If it says that the drawing doesn't fit, it has ground to, and has left the file alone.
+  // If it says that the drawing doesn't fit, it has ground to, and has left the files alone.
   claim if fails Failure { trouble: :does_not_fit, .. } {
     io.save never called
       and any read_drawing(_) returned art { not refusals.has_to_pack(art, options.palettes) }
   }
 
   drawing = read_drawing(source)
-  if io.is_same_file(source.path(), options.out.path()) {
-    fail Failure { trouble: :bad_input, message: "{source}: --out would overwrite the drawing" }
-  }
-
+  check_outputs(source, drawing, options)
   background = packer.pack(drawing, options.palettes) catch e {
     fail does_not_fit(source, drawing, e)
   }
@@ -119,7 +177,13 @@ fn pack(source: cli.File, options: Pack) {
     fail Failure { trouble: :wrong_file, message }
   }
 
-  is_streamed = io.is_same_file(options.out.path(), standard_output())
+  // The frames are saved first, since only they have a checksum to show if the other save failed.
+  var is_streamed = io.is_same_file(options.out.path(), standard_output())
+  if options.frames is some(frames) {
+    if io.is_same_file(frames.path(), standard_output()) { is_streamed = true }
+    io.save(frames.path(), animation.file_for(background, drawing, file))
+  }
+
   io.save(options.out.path(), file)
   summary = report.summary(drawing, background, file.size)
   if is_streamed { io.print_error(summary.trim_end()) } else { io.write_stdout(summary) }

@@ -1,4 +1,5 @@
 // These tests run the real main on a simulated machine, with the real C code.
+import crc
 import server/scenarios {
   CommandResult, check_all_or_nothing, read_file, read_file_bytes, run_command, write_file,
 }
@@ -268,5 +269,90 @@ test "only an animated square is said to have too many colors with its frames" w
       art: 4 squares don't fit
 
       """
+  })
+}
+
+fn torches() -> Text {
+  text_of([flame, flame], [(0, 0)]) + strip_of([(0, flare), (0, ember)])
+}
+
+test "pack writes the frames too, and counts them" with scenarios {
+  with_tool(() => {
+    write_file("torch", torches())
+    expect run_command("pack torch -o a.bg --frames a.fr") == CommandResult {
+      stdout: """
+        2 squares in 2 tiles and 1 palette, 52 bytes
+        palette 0: . 1 2 3
+        tile 0 is pinned, with palette 0 and 3 frames
+
+        """,
+    }
+
+    expect read_file_bytes("a.fr")?.size == 10 + 3 + 3 * 16
+  })
+}
+
+test "a drawing without frames packs alike with --frames, whose file lists no tile" with scenarios {
+  with_tool(() => {
+    expect run_command("pack art -o a.bg --frames a.fr") == run_command("pack art -o art.bg")
+    file = read_file_bytes("art.bg") else []
+    expect read_file_bytes("a.bg") == file
+    expect read_file_bytes("a.fr") == concat(["HFR1", crc.crc32(0, file).le_bytes(), [0, 0]])
+  })
+}
+
+test "frames need a file of their own" with scenarios {
+  with_tool(() => {
+    write_file("torch", torches())
+    expect run_command("pack torch -o art.bg")
+      == refused("torch: it has frames, so --frames has to name a file for them")
+    expect run_command("pack torch -o art.bg --frames ./torch")
+      == refused("torch: --frames would overwrite the drawing")
+    for names in ["art.bg --frames ./art.bg", "new --frames new", "./new --frames new"] {
+      expect run_command("pack torch -o {names}")
+        == refused("torch: --frames and --out name the same file")
+    }
+
+    expect read_file("art.bg") == "earlier" and read_file("torch") == torches()
+    expect read_file("new") is none
+  })
+}
+
+test "both files are left alone if the frames don't fit, or have a mistake" with scenarios {
+  with_tool(() => {
+    write_file("art.fr", "earlier")
+    write_file("art", torch_by_a_wall())
+    expect run_command("pack art -o art.bg --frames art.fr -p 1") == CommandResult {
+      exit_code: 1,
+      stderr: """
+        art:10: square 1,0 has colors (4) that no palette has room for
+        art: 1 square doesn't fit
+
+        """,
+    }
+
+    write_file("art", text_of([wall, flame], [(1, 7)]) + strip_of([(7, ember), (7, marks([4, 1]))]))
+    expect run_command("pack art -o art.bg --frames art.fr") == CommandResult {
+      exit_code: 1,
+      stderr: """
+        art:1: square 1,0 has 4 colors with its frames (1 2 3 4), but a palette holds 3
+        art: 1 square doesn't fit
+
+        """,
+    }
+
+    write_file("art", text_of([flame, flame], [(0, 0)]) + strip_of([(1, flare)]))
+    expect run_command("pack art -o art.bg --frames art.fr")
+      == refused("art:10: tile 1 isn't pinned, so it can't have frames")
+    expect read_file("art.bg") == "earlier" and read_file("art.fr") == "earlier"
+  })
+}
+
+test "the background is left alone if the frames can't be saved" with scenarios {
+  with_tool(() => {
+    write_file("torch", torches())
+    expect run_command("pack torch -o art.bg --frames lost/a.fr")
+      == refused("lost/a.fr: no such file or folder")
+    expect read_file("art.bg") == "earlier"
   })
 }

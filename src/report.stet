@@ -40,7 +40,7 @@ pub fn misfits(file_name: Str, drawing: Drawing, found: [Misfit]) -> Text {
   lines.join("\n")
 }
 
-// An animation's frames have to use the same slots as the pinned tile, so this shows its palette.
+// Whatever a game writes to a pinned tile has to use the same slots, so this shows its palette.
 pub fn summary(drawing: Drawing, background: Background, file_size: Size) -> Text {
   proved require background.map.size == drawing.square_count()
   claim never panics
@@ -55,7 +55,9 @@ pub fn summary(drawing: Drawing, background: Background, file_size: Size) -> Tex
 
   pinned = Set.of(drawing.pins.map((square, tile) => (tile, background.map[square].palette)))
   for (tile, palette) in pinned.keys().sorted() {
-    text.add("tile {tile} is pinned, with palette {palette}\n")
+    text.add("tile {tile} is pinned, with palette {palette}")
+    if drawing.frames.get(tile) is some(added) { text.add(" and {1 + added.size} frames") }
+    text.add("\n")
   }
 
   text

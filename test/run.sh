@@ -21,3 +21,38 @@ cmp out err
 "$PROGRAM" pack flags.txt -o /dev/fd/1 > redirected.bg 2> err
 cmp flags.bg redirected.bg
 cmp out err
+
+# So are frames, and their checksum is the one that gzip gives the background.
+{ cat flags.txt; echo 'pin 1 at 0,0'; echo 'frame 1 1'; sed 's/2/3/' flags.txt; } > waving.txt
+"$PROGRAM" pack waving.txt -o waving.bg --frames waving.fr > out
+"$PROGRAM" pack waving.txt -o again.bg --frames /dev/stdout 2> err | cat > piped.fr
+cmp waving.fr piped.fr
+cmp out err
+"$PROGRAM" pack waving.txt -o /dev/stdout --frames again.fr 2> err | cat > piped.bg
+cmp waving.bg piped.bg
+cmp out err
+gzip < waving.bg | tail -c 8 | head -c 4 > sum
+head -c 8 waving.fr | tail -c 4 | cmp sum -
+
+# The two files can't be one, by any name, whether or not it exists yet.
+refuses() {
+  code=0
+  "$PROGRAM" pack waving.txt -o "$1" --frames "$2" > out 2> err || code=$?
+  test "$code" -eq 2
+  grep -q 'name the same file' err
+  test ! -s out
+  test ! -e new
+}
+
+ln waving.bg hard
+ln -s . here
+ln -s new dangling
+refuses waving.bg hard
+refuses /dev/stdout /dev/fd/1
+refuses new here/new
+refuses new dangling
+refuses dangling new
+
+# A link to anywhere else is followed.
+"$PROGRAM" pack waving.txt -o again.bg --frames dangling > out
+cmp waving.fr new
