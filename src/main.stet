@@ -1,5 +1,6 @@
 // tilepack pack DRAWING --out FILE [--frames FILE]
 // tilepack compare DRAWING
+// tilepack show BACKGROUND
 //
 // This module reads and writes the files. README.md describes the commands.
 import cli
@@ -29,6 +30,8 @@ type Command =
   | pack(drawing: cli.File, Pack)
   // run both packers, and check their files with the old unpacker
   | compare(drawing: cli.File, Compare)
+  // print the pixels that the old unpacker shows for a background file
+  | show(background: cli.File)
 
 data Pack {
   out: cli.File,                          // the file to write
@@ -242,10 +245,19 @@ fn compare(source: cli.File, options: Compare) {
   }
 }
 
+fn unpack(source: cli.File, file: [u8]) -> legacy.Unpacked {
+  Legacy.unpack(file) catch e { fail bad_input(source, e.reason) }
+}
+
+fn show(source: cli.File) {
+  io.write_stdout(report.picture(unpack(source, io.read(source.path()))))
+}
+
 fn run(command: Command) {
   match command {
     :pack(source, options) => pack(source, options)
     :compare(source, options) => compare(source, options)
+    :show(source) => show(source)
   }
 }
 

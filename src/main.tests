@@ -356,3 +356,25 @@ test "the background is left alone if the frames can't be saved" with scenarios 
     expect read_file("art.bg") == "earlier"
   })
 }
+
+test "show prints either packer's background, row by row" with scenarios {
+  with_tool(() => {
+    art = Art { columns: 1, squares: [marks([255, 0, 10]), mirrored(marks([7]))], pins: [] }
+    write_file("art", art.text())
+    write_file("old.bg", legacy.pack(art.drawing(), 8))
+    expect run_command("pack art -o new.bg").exit_code == 0
+
+    blank_rows = ". . . . . . . .\n".repeat(7)
+    for name in ["old.bg", "new.bg"] {
+      expect run_command("show {name}")
+        == CommandResult { stdout: "255 . 10 . . . . .\n{blank_rows}. . . . . . . 7\n{blank_rows}" }
+    }
+  })
+}
+
+test "show prints nothing of a background that the old unpacker refuses" with scenarios {
+  with_tool(() => {
+    expect run_command("show art.bg") == refused("art.bg: it isn't a background file")
+    expect run_command("show lost") == refused("lost: no such file or folder")
+  })
+}

@@ -2,7 +2,8 @@
 
 import ./background { Background }
 import ./drawing { BadDrawing, Drawing }
-import ./handheld { colors_per_palette, max_tiles, transparent }
+import ./handheld { colors_per_palette, max_tiles, side, transparent }
+import ./legacy { Unpacked }
 import ./packer { Misfit }
 
 fn color_list(colors: [u8]) -> Text {
@@ -58,6 +59,16 @@ pub fn summary(drawing: Drawing, background: Background, file_size: Size) -> Tex
     text.add("tile {tile} is pinned, with palette {palette}")
     if drawing.frames.get(tile) is some(added) { text.add(" and {1 + added.size} frames") }
     text.add("\n")
+  }
+
+  text
+}
+
+// Each row of pixels is a line, so this is a drawing's text too.
+pub fn picture(unpacked: Unpacked) -> Text {
+  var text = ""
+  for row in unpacked.pixels.chunks(Int(unpacked.columns) * side) {
+    text.add("{color_list(row)}\n")
   }
 
   text
