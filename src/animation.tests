@@ -62,6 +62,65 @@ test "at every step, the old unpacker shows what was drawn" (
   art = art_from(sketches, rows).with_frames(added).within_three_colors()
   (file, frames) = files_for(art, limit) catch packer.DoesNotFit(_) { return }
   for step in 0..art.frames.size + 3 {
-    expect Legacy.unpack(played_by_hand(file, frames, step)).pixels == art.at_step(step).pixels()
+    played = played_by_hand(file, frames, step)
+    expect Legacy.unpack(played).pixels == art.at_step(step).pixels()
+    expect play(file, frames, step) == played
   }
+}
+
+test "each tile wraps around at its own count, up to 255 frames" {
+  long = List.filled_by(254, frame => (1023, sketches.painted_shape(frame + 1, [1, 2])))
+  art = Art {
+    columns: 3,
+    squares: [marks([]), marks([5]), marks([5])],
+    pins: [(0, 1023), (1, 0)],
+    frames: long + [(0, marks([0, 6]))],
+  }
+
+  (file, frames) = files_for(art)
+  for step in [0, 1, 254, 255, 256, -1, Int.max_value(), Int.min_value()] {
+    expect Legacy.unpack(play(file, frames, step)).pixels == art.at_step(step).pixels()
+  }
+}
+
+// A frames file with this background's checksum. Each record is a tile and its count of frames.
+fn written_for(file: [u8], records: [(u16, u8)]) -> List<u8> {
+  var frames = concat(["HFR1", crc.crc32(0, file).le_bytes(), u16(records.size).le_bytes()])
+  for (tile, count) in records {
+    frames.append(concat([tile.le_bytes(), [count], List.filled(16 * Int(count), u8(0))]))
+  }
+
+  frames
+}
+
+fn three_tiles() -> List<u8> {
+  files_for(Art { columns: 1, squares: [marks([1])], pins: [(0, 2)] }).0
+}
+
+test "frames that aren't laid out as they should be are refused" {
+  file = three_tiles()
+  good = written_for(file, [(0, 2), (2, 3)])
+  expect play(file, written_for(file, []), 1) == file and play(file, good, 0) != file
+
+  var bad = List.filled_by(good.size, size => good[..size].list())
+  bad.append([concat([good, [0]]), concat(["HBG1", good[4..]])])
+  for count in [1, 3] { bad.push(concat([good[..8], [u8(count)], good[9..]])) }
+  wrong: List<List<(u16, u8)>> = [[(0, 0)], [(0, 1)], [(2, 2), (0, 2)], [(1, 2), (1, 2)]]
+  for records in wrong { bad.push(written_for(file, records)) }
+  for frames in bad { expect play(file, frames, 0) fails BadFrames.not_frames }
+}
+
+test "frames for a missing tile or another background are refused" {
+  file = three_tiles()
+  tile: u16 = each(3, 1024, 65_535)
+  expect play(file, written_for(file, [(0, 2), (tile, 2)]), 0) fails BadFrames.missing_tile(tile)
+  expect play(file, written_for("other", [(each(0, 3), 2)]), 0) fails BadFrames.another_background
+}
+
+test "damaged frames are refused or played, and never panic" (position: u8, byte: u8) {
+  file = three_tiles()
+  var frames = written_for(file, [(0, 2), (2, 3)])
+  frames[Int(position) % frames.size] = byte
+  played = play(file, frames, 1) catch BadFrames(_) { return }
+  expect Legacy.unpack(played).pixels.size == 64
 }

@@ -81,3 +81,12 @@ pub fn Background.encode(self) -> List<u8> {
   file.append(List.filled_by(@map.size * 2, at => @map[at / 2].bits().le_bytes()[at % 2]))
   file
 }
+
+// Returns where a file's tiles begin, and how many it has. The old unpacker must have accepted it.
+pub fn tiles_in(file: [u8]) -> (Int, Int) {
+  claim result == (file_spec.tiles_start(file), file_spec.tile_count(file))
+
+  (some(tile_count), some(palette_count)) =
+    (file.le16(8), file.le16(10)) else panic("a background has a header")
+  (12 + 4 * Int(palette_count), tile_count)
+}

@@ -35,9 +35,11 @@ pub spec fn is_well_formed(frames: [u8]) -> Bool {
     and frames.size >= 10
     and frames.size == start(frames, record_count(frames))
     and every record in 0..record_count(frames) {
-      frame_count(frames, record) >= 2 and every earlier in 0..record {
-        tile_number(frames, earlier) < tile_number(frames, record)
-      }
+      frame_count(frames, record) >= 2
+        and start(frames, record + 1) <= frames.size
+        and every earlier in 0..record {
+          tile_number(frames, earlier) < tile_number(frames, record)
+        }
     }
 }
 

@@ -1,6 +1,6 @@
 // tilepack pack DRAWING --out FILE [--frames FILE]
 // tilepack compare DRAWING
-// tilepack show BACKGROUND
+// tilepack show BACKGROUND [--frames FILE [--step N]]
 //
 // This module reads and writes the files. README.md describes the commands.
 import cli
@@ -10,6 +10,7 @@ import unicode
 import ./animation
 import ./comparison { Outcome, says_it_matches, was_shown }
 import ./drawing { Drawing }
+import ./frames_spec
 import ./handheld { PaletteCount, max_palettes }
 import ./legacy { Legacy }
 import ./packer
@@ -31,7 +32,7 @@ type Command =
   // run both packers, and check their files with the old unpacker
   | compare(drawing: cli.File, Compare)
   // print the pixels that the old unpacker shows for a background file
-  | show(background: cli.File)
+  | show(background: cli.File, Show)
 
 data Pack {
   out: cli.File,                          // the file to write
@@ -43,6 +44,11 @@ data Compare {
   palettes: PaletteCount = max_palettes,  // use at most N palettes
 }
 
+data Show {
+  frames: cli.File?,  // the frames that were packed with it
+  step: Int?,         // show each animated tile's frame N, modulo its count (default: 0)
+} where step is none or frames is not none, "--step needs --frames"
+
 Options is cli.Cli { command as "COMMAND" }
 
 Pack is cli.Cli {
@@ -50,6 +56,7 @@ Pack is cli.Cli {
 }
 
 Compare is cli.Cli { palettes as "-p --palettes N" }
+Show is cli.Cli { frames as "--frames FILE", step as "--step N" }
 
 table Trouble  | exit_code: u8 {
   does_not_fit | 1
@@ -249,15 +256,51 @@ fn unpack(source: cli.File, file: [u8]) -> legacy.Unpacked {
   Legacy.unpack(file) catch e { fail bad_input(source, e.reason) }
 }
 
-fn show(source: cli.File) {
-  io.write_stdout(report.picture(unpack(source, io.read(source.path()))))
+// These are the background's bytes, with the frames for the step in place if there's a frames file.
+spec fn is_asked_for(played: [u8], source: cli.File, options: Show) -> Bool {
+  any io.read(path, _) returned file {
+    path == source.path()
+      and if options.frames is some(named) {
+        any io.read(other_path, _) returned frames {
+          other_path == named.path()
+            and frames_spec.belong_to(frames, file)
+            and frames_spec.is_at_step(played, file, frames, options.step else 0)
+        }
+      } else {
+        played == file
+      }
+  }
+}
+
+fn show(source: cli.File, options: Show) {
+  // It only prints what the old unpacker made of that.
+  claim never uses Stdout except [io.write_stdout]
+  claim before io.write_stdout(printed) {
+    any Legacy.unpack(played) returned shown {
+      is_asked_for(played, source, options)
+        and any report.picture(pictured) returned text { pictured == shown and printed == text }
+    }
+  }
+
+  file = io.read(source.path())
+  var shown = unpack(source, file)
+  if options.frames is some(named) {
+    frames = io.read(named.path())
+    played = animation.play(file, frames, options.step else 0) catch e {
+      fail bad_input(named, e.message())
+    }
+
+    shown = unpack(source, played)
+  }
+
+  io.write_stdout(report.picture(shown))
 }
 
 fn run(command: Command) {
   match command {
     :pack(source, options) => pack(source, options)
     :compare(source, options) => compare(source, options)
-    :show(source) => show(source)
+    :show(source, options) => show(source, options)
   }
 }
 
