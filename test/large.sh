@@ -39,3 +39,31 @@ code=0
 test "$code" -eq 1
 test "$(grep -c 'needs a tile' err)" -eq 63
 test ! -e crowded.bg
+
+# Every tile is pinned, to 63 or 64 squares, and has all the frames that it may. Frame F of tile T
+# is shape T + F, so a step shows the same row of shapes, from further along.
+draw 1278 1 1278 > shapes.txt
+shapes_from() {
+  awk -v first="$1" -v count="$2" '{
+    for (at = 0; at < count * 8; at++) {
+      color = $(first * 8 + at % 8192 + 1)
+      printf "%s%s", color ? color : ".", at + 1 < count * 8 ? " " : "\n"
+    }
+  }' shapes.txt
+}
+
+{
+  shapes_from 0 65535
+  seq 0 65534 | awk '{ print "pin " $1 % 1024 " at " $1 ",0" }'
+  tiles=$(seq -s ' ' 0 1023)
+  for frame in $(seq 254); do
+    echo "frame $tiles"
+    shapes_from "$frame" 1024
+  done
+} > animated.txt
+
+"$PROGRAM" pack animated.txt -o animated.bg --frames animated.fr > out
+test "$(grep -c 'with palette 0 and 255 frames$' out)" -eq 1024
+test "$(wc -c < animated.fr)" -eq $((10 + 1024 * (3 + 255 * 16)))
+"$PROGRAM" show animated.bg --frames animated.fr --step 509 > shown.txt
+shapes_from 254 65535 | cmp shown.txt -
