@@ -24,7 +24,7 @@ pub type Drawing {
   }
 
 spec fn are_colors_of(colors: [u8], frames: [Pixels]) -> Bool {
-  colors.all_distinct(color => color) and every color: u8 {
+  colors.size <= 256 and colors.all_distinct(color => color) and every color: u8 {
     colors.has(color) == (color != transparent and any frame in frames { frame.has(color) })
   }
 }
@@ -60,6 +60,7 @@ pub fn Drawing.colors_of(self, square: Size) -> List<u8> {
 
   claim if not @pins.has(square) { result == colors_in(@square(square)) }
   claim never panics
+  claim terminates
 
   own = colors_in(@square(square))
   tile = @pins.get(square) else return own
@@ -244,6 +245,23 @@ fn Strip.frames(self) -> List<Frame> {
   })
 }
 
+fn frames_in(strips: [Strip]) -> List<Frame> {
+  proved require every strip in strips { strip.is_even() and strip.rows.size == side }
+  spec written = strips.map(strip => strip.written())
+  claim result.map(frame => frame.written()) == text_spec.frames(written)
+  claim never panics
+
+  var frames = List<Frame>()
+  for at, strip in strips {
+    invariant frames.map(frame => frame.written()) == text_spec.frames(written[..at])
+
+    prove written[..at + 1] == written[..at] + [strip.written()]
+    frames.append(strip.frames())
+  }
+
+  frames
+}
+
 fn place_frames(frames: [Frame], pins: Map<Size, TileNumber>) -> Map<TileNumber, List<Pixels>> {
   spec written = frames.map(frame => frame.written())
   claim succeeds == text_spec.have_tiles(written, pins.values())
@@ -254,7 +272,15 @@ fn place_frames(frames: [Frame], pins: Map<Size, TileNumber>) -> Map<TileNumber,
 
   pinned = Set.of(pins.values())
   var placed = Map<TileNumber, List<Pixels>>()
-  for frame in frames {
+  for at, frame in frames {
+    invariant text_spec.holds_frames(placed, written[..at])
+    invariant every tile, added in placed { 0 < added.size < max_frames and pinned.has(tile) }
+    invariant every done in written[..at] { pins.values().has(done.tile) }
+
+    prove written[..at + 1] == written[..at] + [frame.written()]
+    prove written == written[..at + 1] + written[at + 1..]
+    prove text_spec.frames_for(frame.tile, written).size
+      > text_spec.frames_for(frame.tile, written[..at]).size
     if not pinned.has(frame.tile) {
       fail BadDrawing { line: frame.line, mistake: :not_pinned(frame.tile) }
     }
@@ -277,7 +303,9 @@ fn colors_by_tile(frames: Map<TileNumber, List<Pixels>>) -> Map<TileNumber, List
 
   var colors = Map<TileNumber, List<u8>>()
   for tile, added in frames {
-    colors[tile] = colors_in(added.flat_map(frame => colors_in(frame)))
+    found = colors_in(added.flat_map(frame => colors_in(frame)))
+    proof pigeonhole_in_range(found, color => Int(color), 0, 256)
+    colors[tile] = found
   }
 
   colors
@@ -306,6 +334,7 @@ pub fn parse(text: [u8]) -> Drawing {
     invariant text_spec.holds_rows(pixels, width, text_spec.rows(lines[..line]))
     invariant top_lines.size == height.ceil_div(side)
 
+    prove if text_spec.is_valid(text) { text_spec.may_follow(lines[..line], lines[line]) }
     line += 1
     content = written.cut('#').0.trim()
     if content.is_empty() { continue }
@@ -323,6 +352,8 @@ pub fn parse(text: [u8]) -> Drawing {
 
     row = parse_row(content, line)
     if edit strips.last() is some(strip) and strip.rows.size < side {
+      prove text_spec.open_strip(text_spec.strips(lines[..line - 1])) is some(open)
+        and open.tiles.size == strip.tiles.size
       if row.size != strip.width() {
         fail BadDrawing { line, mistake: :uneven_strip(row.size, strip.width()) }
       }
@@ -341,13 +372,15 @@ pub fn parse(text: [u8]) -> Drawing {
     height += 1
   }
 
+  prove lines[..line] == lines
   end_strip(strips)
   if height == 0 { fail BadDrawing { line: none, mistake: :no_pixels } }
   (some(columns), some(rows)) = (extent_of(width), extent_of(height))
     else fail BadDrawing { line: none, mistake: :bad_size(width, height) }
 
   placed = place_pins(pins, columns, rows)
-  frames = place_frames(strips.flat_map(strip => strip.frames()), placed)
+  prove placed.values() == text_spec.pins(lines).map(pin => pin.tile)
+  frames = place_frames(frames_in(strips), placed)
   Drawing {
     columns,
     rows,

@@ -34,7 +34,9 @@ pub fn colors_in(pixels: [u8]) -> List<u8> {
   claim result.all_distinct(color => color) and result.size <= pixels.size
 
   var colors = List<u8>()
-  for color in pixels {
+  for at, color in pixels {
+    invariant colors.size <= at
+
     if color != transparent { colors.push_unique(color) }
   }
 

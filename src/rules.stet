@@ -87,11 +87,20 @@ pub spec fn all_hold(file: [u8], drawing: Drawing, palette_limit: Int) -> Bool {
     and gives_each_pin_one_palette(file, drawing)
 }
 
-// The color that was drawn for a step. A square that isn't animated has only frame 0.
+// For a frame that the square lacks this is -1, which is no color.
+pub spec fn drawn_in_frame(drawing: Drawing, frame: Int, square: Size, at: Int) -> Int {
+  if frame == 0 { return drawn(drawing, square, at) }
+  if added_frames(drawing, square).get(frame - 1) is some(pixels) {
+    file_spec.byte(pixels, at)
+  } else {
+    -1
+  }
+}
+
+// A square that isn't animated has only frame 0, so it's the same at every step.
 pub spec fn drawn_at_step(drawing: Drawing, step: Int, square: Size, at: Int) -> Int {
-  added = added_frames(drawing, square)
-  frame = frames_spec.frame_at_step(step, 1 + added.size)
-  if frame == 0 { drawn(drawing, square, at) } else { file_spec.byte(added[frame - 1], at) }
+  frame = frames_spec.frame_at_step(step, 1 + added_frames(drawing, square).size)
+  drawn_in_frame(drawing, frame, square, at)
 }
 
 pub spec fn shows_step(played: [u8], drawing: Drawing, step: Int) -> Bool {

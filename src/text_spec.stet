@@ -77,9 +77,7 @@ pub spec fn frames_in(strip: Strip) -> List<Frame> {
   })
 }
 
-pub spec fn frames(lines: [List<u8>]) -> List<Frame> {
-  strips(lines).flat_map(strip => frames_in(strip))
-}
+pub spec fn frames(written: [Strip]) -> List<Frame> { written.flat_map(strip => frames_in(strip)) }
 
 pub spec fn frames_for(tile: Int, written: [Frame]) -> List<List<Int>> {
   written.filter(frame => frame.tile == tile).map(frame => frame.pixels)
@@ -131,7 +129,7 @@ pub spec fn has_pins(drawing: Drawing, written: [Pin]) -> Bool {
 pub spec fn describes(text: [u8], drawing: Drawing) -> Bool {
   holds_rows(drawing.pixels, drawing.columns * 8, rows(lines(text)))
     and has_pins(drawing, pins(lines(text)))
-    and holds_frames(drawing.frames, frames(lines(text)))
+    and holds_frames(drawing.frames, frames(strips(lines(text))))
 }
 
 pub spec fn is_color(word: [u8]) -> Bool { 0 <= color(word) <= 255 }
@@ -196,5 +194,5 @@ pub spec fn is_valid(text: [u8]) -> Bool {
     and is_side(written.size)
     and is_side(written[0].size)
     and have_room(pins(all), written[0].size / 8, written.size / 8)
-    and have_tiles(frames(all), pins(all).map(pin => pin.tile))
+    and have_tiles(frames(strips(all)), pins(all).map(pin => pin.tile))
 }

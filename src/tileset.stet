@@ -219,6 +219,7 @@ pub spec fn is_faithful(background: Background, drawing: Drawing) -> Bool {
     and every square, placement in background.map {
       placed = Cut { tile: background.tiles[placement.tile], flip: placement.flip }
       placed.shows(background.palettes[placement.palette], drawing, square)
+        and is_suited(drawing, square, background.palettes, placement.palette)
         and if drawing.pins.get(square) is some(own) {
           placement.tile == own and placement.flip == :as_is and every other, pin in drawing.pins {
             if pin == own { background.map[other].palette == placement.palette }
