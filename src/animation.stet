@@ -86,7 +86,6 @@ fn animations_of(background: Background, drawing: Drawing) -> List<Animation> {
 
   var animations = List<Animation>()
   for tile in 0..max_tiles {
-    invariant animations.size <= tile and are_rising(animations)
     invariant every done in animations {
       done.tile < tile and done.is_faithful(background, drawing)
     }
@@ -131,8 +130,6 @@ fn encode(animations: [Animation], checksum: u32) -> List<u8> {
   frames.put_le32(checksum)
   frames.put_le16(u16(animations.size))
   spec header = frames
-  prove frames_spec.checksum(header) == checksum
-    and frames_spec.record_count(header) == animations.size
   spec var starts: List<Int> = [header_size]
   for at, animation in animations {
     invariant starts.size == at + 1
@@ -152,9 +149,7 @@ fn encode(animations: [Animation], checksum: u32) -> List<u8> {
     spec starts = starts + [frames.size]
   }
 
-  prove every record in 0..starts.size { frames_spec.start(frames, record) == starts[record] } by {
-    finds_start(starts, animations, frames, record)
-  }
+  prove every record in 0..starts.size { frames_spec.start(frames, record) == starts[record] }
 
   frames
 }
@@ -182,12 +177,7 @@ pub fn file_for(background: Background, drawing: Drawing, file: [u8]) -> List<u8
     is_drawn(animation, frames, record, background, file, drawing)
   }
 
-  prove every square, pin in drawing.pins {
-    pin == file_spec.tile_number(file, square) and pin < file_spec.tile_count(file)
-  }
-
   prove every animation in animations { animation.tile < file_spec.tile_count(file) }
-  prove frames_spec.belong_to(frames, file)
   proof plays_as_drawn(frames, file, drawing)
   frames
 }

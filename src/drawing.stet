@@ -252,12 +252,7 @@ fn frames_in(strips: [Strip]) -> List<Frame> {
   claim never panics
 
   var frames = List<Frame>()
-  for at, strip in strips {
-    invariant frames.map(frame => frame.written()) == text_spec.frames(written[..at])
-
-    prove written[..at + 1] == written[..at] + [strip.written()]
-    frames.append(strip.frames())
-  }
+  for strip in strips { frames.append(strip.frames()) }
 
   frames
 }

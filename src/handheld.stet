@@ -34,9 +34,7 @@ pub fn colors_in(pixels: [u8]) -> List<u8> {
   claim result.all_distinct(color => color) and result.size <= pixels.size
 
   var colors = List<u8>()
-  for at, color in pixels {
-    invariant colors.size <= at
-
+  for color in pixels {
     if color != transparent { colors.push_unique(color) }
   }
 

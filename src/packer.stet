@@ -132,9 +132,7 @@ fn need_of(drawing: Drawing, square: Size) -> List<u8> {
   prove every palette: Palette {
     if is_within(need, palette) { refusals.can_show(palette, drawing, square) }
   } by {
-    prove every at in 0..64 { palette.has(pixels[at]) } by {
-      prove pixels[at] == palette[0] or need.has(pixels[at])
-    }
+    prove every at in 0..64 { palette.has(pixels[at]) }
   }
 
   prove every palette: Palette {

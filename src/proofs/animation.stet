@@ -58,15 +58,7 @@ proof fn only_tiles_change(played: [u8], file: [u8], frames: [u8], step: Int) {
   require frames_spec.is_at_step(played, file, frames, step)
   claim has_same_layout(played, file) and file_spec.is_well_formed(played)
 
-  prove every record in 0..frames_spec.record_count(frames) {
-    frames_spec.tile_number(frames, record) >= 0
-  }
-
   prove differs_only_in_tiles(played, file)
-  prove file_spec.palette_count(played) == file_spec.palette_count(file)
-  prove file_spec.tile_count(played) == file_spec.tile_count(file)
-  prove has_same_layout(played, file)
-  prove played[..4] == file[..4]
 }
 
 proof fn shows_pixel(
@@ -92,30 +84,21 @@ proof fn shows_pixel(
   prove 0 <= source < area and 0 <= place < file.size
   prove file_spec.slot(played, square, at)
     == file_spec.two_bits(file_spec.byte(played, place), source % 4)
-  prove 0 <= file_spec.slot(played, square, at) < 4
   prove file_spec.color(played, square, at) == file_spec.palette_color(
     file,
     file_spec.palette_number(file, square),
     file_spec.slot(played, square, at),
   )
 
+  // Either a record overwrites the tile, and the square is pinned to it, or the tile is as it was.
   records = range_list(0, frames_spec.record_count(frames))
   if records.first_where(each => frames_spec.tile_number(frames, each) == tile) is some(record) {
     frame = frames_spec.frame_at_step(step, frames_spec.frame_count(frames, record))
     prove drawing.pins.get(square) == tile and source == at
     prove is_drawn_record(frames, record, file, drawing)
-    prove frames_spec.frame_count(frames, record) == 1 + rules.added_frames(drawing, square).size
-    prove 0 <= frame < frames_spec.frame_count(frames, record)
     prove file_spec.slot(played, square, at) == frames_spec.frame_slot(frames, record, frame, at)
   } else {
-    prove every record in 0..frames_spec.record_count(frames) {
-      frames_spec.tile_number(frames, record) != tile
-    } by {
-      prove records[record] == record
-    }
-
     prove rules.added_frames(drawing, square).size == 0
-    prove played[place] == file[place]
     prove file_spec.slot(played, square, at) == file_spec.slot(file, square, at)
   }
 }
@@ -160,12 +143,9 @@ spec fn is_stored_at(animation: Animation, frames: [u8], start: Int) -> Bool {
 proof fn stays_stored(animation: Animation, before: [u8], frames: [u8], after: [u8], start: Int) {
   require is_stored_at(animation, frames, start)
   claim is_stored_at(animation, before + frames + after, before.size + start)
-
-  prove every at in 0..frames.size {
-    file_spec.byte(before + frames + after, before.size + at) == file_spec.byte(frames, at)
-  }
 }
 
+// The first few animations are stored one after another, and the last start is where they end.
 spec fn are_starts(starts: [Int], animations: [Animation], frames: [u8]) -> Bool {
   starts.size > 0
     and starts.size <= animations.size + 1
@@ -174,13 +154,6 @@ spec fn are_starts(starts: [Int], animations: [Animation], frames: [u8]) -> Bool
       starts[at + 1] == starts[at] + 3 + 16 * animations[at].frames.size
         and is_stored_at(animations[at], frames, starts[at])
     }
-}
-
-proof fn finds_start(starts: [Int], animations: [Animation], frames: [u8], record: Int) {
-  require are_starts(starts, animations, frames) and 0 <= record < starts.size
-  claim frames_spec.start(frames, record) == starts[record]
-
-  if record > 0 { finds_start(starts, animations, frames, record - 1) }
 }
 
 proof fn is_drawn(

@@ -75,12 +75,13 @@ proof fn singles_can_trade(needs: [Colors], palettes: [Palette], a: u8, b: u8) {
   claim serve(palettes.map(palette => swap_colors(palette, a, b)), needs)
 
   traded = palettes.map(palette => swap_colors(palette, a, b))
-  prove a != 0 and b != 0
   prove every need in needs { has_palette(need, traded) } by {
     if need.has(a) or need.has(b) {
       // A need for one of the two colors moves to the palette that had the other.
       prove need.size == 1
       other = swap_color(need[0], a, b)
+
+      // After the trade, that palette has the need's color.
       if palettes.find_where(palette => palette.has(other)) is some(at) {
         prove is_within(need, traded[at])
       }
