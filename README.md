@@ -30,22 +30,50 @@ out/tilepack.foreign beside the program.
     old         7         3    172  matches the drawing
     new         5         3    140  matches the drawing
 
+If a drawing has frames, `pack` needs `--frames` to name a second file for them. A tile's frames share
+its palette, so together they can have 3 colors. `compare` gives the old packer no frames, and only
+checks the backgrounds.
+
+    $ out/tilepack pack examples/torch.txt -o torch.bg --frames torch.fr
+    2 squares in 2 tiles and 1 palette, 52 bytes
+    palette 0: . 1 2 3
+    tile 0 is pinned, with palette 0 and 3 frames
+
+`show` prints the pixels that the old unpacker shows for either packer's background. With `--frames`,
+each animated tile is first overwritten by its frame for `--step`, modulo its count. The step is 0
+unless it's given. Frames that were packed with another background are refused.
+
+    $ out/tilepack show torch.bg --frames torch.fr --step 2
+    . . . . . . . . . . . . . . . .
+    . . . . . . . . . . . 1 . . . .
+    . . 2 . . . . . . . . 1 1 . . .
+    . . 2 2 . . . . . . 1 1 1 . . .
+    . . 2 3 2 . . . . . 1 1 1 1 . .
+    . 2 2 3 3 2 . . . 1 1 1 1 1 1 .
+    . 2 3 3 3 3 2 . . 1 1 1 1 1 1 .
+    . . 2 2 2 2 . . . . 1 1 1 1 . .
+
 It exits with 1 if the drawing doesn't fit, 2 for a mistake in the drawing or the options or a file
-that can't be read or written, and 3 if a packer's file doesn't unpack to the drawing.
+that can't be read, written or shown, and 3 if a packer's file doesn't unpack to the drawing.
 
 ## Drawings
-A drawing is a text file, such as [examples/pond.txt](examples/pond.txt).
+A drawing is a text file, such as [examples/pond.txt](examples/pond.txt) or
+[examples/torch.txt](examples/torch.txt).
 - Each line is a row of pixels, with spaces between them. A pixel is a color from 1 to 255, or is
   transparent, written `0` or `.`. The width and height are multiples of 8.
 - `pin 5 at 2,0 3,0` gives tile number 5 to those squares and to no others, so that a game can
   animate them. A square is named by its column and row, from 0. Squares with one pin must be alike.
+- `frame 5 5 6` names pinned tiles. The next eight rows aren't background, but a strip with a square
+  for each number, which becomes that tile's next frame. Frame 0 is the pinned square, and a tile has
+  at most 255 frames, counting that. Strips may stand anywhere, even before their pins.
 - `#` begins a comment, and blank lines are ignored.
 
 ## What's proved
 **Reading** (src/text_spec.stet). The text is rejected exactly when it has a mistake. Otherwise the
-drawing has just the pixels and pins that were written, and every pin is on one of its squares.
+drawing has just the pixels, pins and frames that were written, every pin is on one of its squares,
+and every frame is for a pinned tile.
 
-**The file** (src/rules.stet and src/file_spec.stet). Any file that `pack` saves keeps these rules
+**The background** (src/rules.stet and src/file_spec.stet). Any that `pack` saves keeps these rules
 for that drawing, when its bytes are read as FORMAT.md says:
 - It shows the drawing's color in every pixel.
 - It has no more palettes than you allowed, each has just its four slots, and its map names only
@@ -54,35 +82,46 @@ for that drawing, when its bytes are read as FORMAT.md says:
 - A pinned square has its number and isn't flipped, and only squares with that pin have the number.
   They all use one palette.
 
-`pack` only succeeds once it has saved that file at `--out`, and the program saves no other. It only
-prints to standard output if `--out` is somewhere else.
+**The frames** (src/rules.stet and src/frames_spec.stet). The frames file that `pack` saves with it is
+laid out as FORMAT.md says, has that background's checksum, and names only tiles that it has. At every
+step, once those tiles are overwritten, each animated square shows the frame that was drawn for that
+step, and every other square is as it was drawn. Just the transparent pixels use slot 0.
+
+`pack` only succeeds once it has saved the background at `--out`, and the frames at `--frames` if the
+drawing has any or that option is given. The program saves nothing else. It only prints to standard
+output if both files go somewhere else.
 
 **Fitting** (src/refusals.stet). A drawing is packed if all of these are true:
-- Some choice of palettes, no more than you allowed, holds each square's colors.
+- Some choice of palettes, no more than you allowed, holds each square's colors along with its
+  frames'.
 - The squares of each pin are alike.
 - It has no more different unpinned squares than the pins leave numbers for. Here a flipped or
   recolored square counts as different, so larger drawings often fit too, but that's only tested.
 
 If it doesn't fit, nothing is saved, and at least one square is blamed. Apart from the blamed
 squares, the colors fit and the pins are alike. A square is only blamed for too many colors if no
-palette could hold them, for want of a palette if no choice of them fits the whole drawing, and for
-its pin if it differs from the square that it's said to. It's only blamed for want of a tile if it
-isn't pinned, and the third condition above fails.
+palette could hold them with its frames', for want of a palette if no choice of them fits the whole
+drawing, and for its pin if it differs from the square that it's said to. It's only blamed for want
+of a tile if it isn't pinned, and the third condition above fails.
 
 **Comparing.** A packer's row only says "matches the drawing" if the old unpacker, given that
 packer's file, returned the drawing's size and pixels. `compare` only succeeds if that's true of the
-new packer's file, and of the old one's if it made one. This is about pixels, and not pins.
+new packer's file, and of the old one's if it made one. This is about pixels, and not pins or frames.
 
-**Panics.** Parsing the text, packing, making the file's bytes, and wording the summary and the list
+**Showing.** Frames are refused exactly when they aren't laid out as FORMAT.md says, have another
+background's checksum or name a missing tile. `show` only prints the old unpacker's picture of the
+background, with any frames for that step in place. Turning that picture into text is only tested.
+
+**Panics.** Parsing the text, packing, making both files' bytes, and wording the summary and the list
 of misfits never panic, and packing always ends. That doesn't cover running out of memory, or of
 stack in a search that's at most 9 calls deep, and it sets no limit on time.
 
-The proofs rely on Stet's own library, which reads and saves files, splits text and lays out the
-comparison's table.
+The proofs rely on Stet's own library, which reads and saves files, splits text, works out
+checksums and lays out the comparison's table.
 
 ## What's checked on every run
-Before it saves, `pack` checks that the old unpacker shows the drawing's pixels. It's proved that
-nothing is saved unless that check has passed.
+Before it saves, `pack` checks that the old unpacker shows the drawing's pixels from the background.
+It's proved that nothing is saved unless that check has passed. The frames aren't part of it.
 
 ## What's only tested
 - That whatever the old packer fits still fits, in no more tiles. That's tried on generated drawings
@@ -90,6 +129,9 @@ nothing is saved unless that check has passed.
   It's proved that by the search's own count of tiles, its palettes are no worse than the ones that
   it takes to be the old packer's. That those are the old packer's, and that the count is the
   file's, aren't proved.
+- That a drawing without frames packs to the bytes that it did before there were any, and that frames
+  which add no color to their squares leave those bytes alone. If they do add one, the old packer may
+  fit a drawing that this one refuses, or fit it in fewer tiles.
 - That squares share a tile after a flip or a change of colors. With the palettes that it chooses, it
   takes the fewest tiles possible, which is tested against trying every choice. It's also tested to
   take one tile for each shape, on drawings whose shapes of two or three colors were painted through
@@ -99,7 +141,10 @@ nothing is saved unless that check has passed.
 - Which squares lose when palettes or tiles run out, and that enough are blamed when tiles do. Once a
   drawing's colors don't fit, even for one square with four of them, the proofs would let any other
   square be blamed for want of a palette.
-- The C code, including that the old unpacker reads a file as the proofs do.
+- The C code, including that the old unpacker reads a file as the proofs do, at any step.
 - The options, the exit codes, the rest of what's printed and its line numbers, and that the rest of
   the program doesn't panic.
-- That a crash or a full disk leaves the earlier file or the whole new one.
+- That `--out` and `--frames` can't name the drawing or each other.
+- That a crash or a full disk leaves the earlier background or the whole new one. The frames are saved
+  in the same way, but first, so they may be new when the background isn't. `show` then refuses them
+  if the new background would have differed.

@@ -272,13 +272,12 @@ test "only an animated square is said to have too many colors with its frames" w
   })
 }
 
-fn torches() -> Text {
-  text_of([flame, flame], [(0, 0)]) + strip_of([(0, flare), (0, ember)])
-}
+// It has two flames, and the first is pinned to tile 0, with `flare` and `ember` as its frames.
+const torches: [u8] = embed "../examples/torch.txt"
 
 test "pack writes the frames too, and counts them" with scenarios {
   with_tool(() => {
-    write_file("torch", torches())
+    write_file("torch", torches)
     expect run_command("pack torch -o a.bg --frames a.fr") == CommandResult {
       stdout: """
         2 squares in 2 tiles and 1 palette, 52 bytes
@@ -303,7 +302,7 @@ test "a drawing without frames packs alike with --frames, whose file lists no ti
 
 test "frames need a file of their own" with scenarios {
   with_tool(() => {
-    write_file("torch", torches())
+    write_file("torch", torches)
     expect run_command("pack torch -o art.bg")
       == refused("torch: it has frames, so --frames has to name a file for them")
     expect run_command("pack torch -o art.bg --frames ./torch")
@@ -313,7 +312,7 @@ test "frames need a file of their own" with scenarios {
         == refused("torch: --frames and --out name the same file")
     }
 
-    expect read_file("art.bg") == "earlier" and read_file("torch") == torches()
+    expect read_file("art.bg") == "earlier" and read_file_bytes("torch") == torches
     expect read_file("new") is none
   })
 }
@@ -350,7 +349,7 @@ test "both files are left alone if the frames don't fit, or have a mistake" with
 
 test "the background is left alone if the frames can't be saved" with scenarios {
   with_tool(() => {
-    write_file("torch", torches())
+    write_file("torch", torches)
     expect run_command("pack torch -o art.bg --frames lost/a.fr")
       == refused("lost/a.fr: no such file or folder")
     expect read_file("art.bg") == "earlier"
@@ -385,7 +384,7 @@ fn shown(squares: [Pixels]) -> CommandResult {
 
 test "show plays a step of the frames, and leaves a square like the pinned one" with scenarios {
   with_tool(() => {
-    write_file("torch", torches())
+    write_file("torch", torches)
     expect run_command("pack torch -o a.bg --frames a.fr").exit_code == 0
     expect run_command("show a.bg") == shown([flame, flame])
     expect run_command("show a.bg --frames a.fr") == shown([flame, flame])
@@ -397,7 +396,7 @@ test "show plays a step of the frames, and leaves a square like the pinned one" 
 
 test "show prints nothing if the frames can't be played" with scenarios {
   with_tool(() => {
-    write_file("torch", torches())
+    write_file("torch", torches)
     expect run_command("pack torch -o a.bg --frames a.fr").exit_code == 0
     ran = run_command("show a.bg --step 0")
     expect ran.exit_code == 2 and ran.stdout == "" and ran.stderr.contains("--step needs --frames")
@@ -424,7 +423,7 @@ test "show prints nothing if the frames can't be played" with scenarios {
 test "if only the frames could be saved, their checksum shows it" with scenarios {
   with_tool(() => {
     expect run_command("pack art -o a.bg --frames a.fr").exit_code == 0
-    write_file("art", torches())
+    write_file("art", torches)
     expect run_command("pack art -o lost/a.bg --frames a.fr")
       == refused("lost/a.bg: no such file or folder")
     expect run_command("show a.bg --frames a.fr")
