@@ -1,6 +1,7 @@
 // Whatever the old packer could pack still packs, in no more tiles. These drawings suit the old
 // packer, so that the new one has little to gain from flips and has to find palettes as good.
 
+import crc
 import random
 import ./handheld { PaletteCount, Pixels, max_tiles }
 import ./legacy { Legacy }
@@ -134,4 +135,17 @@ test "it packs a full drawing that needs the old packer's palettes" {
   colors: List<List<u8>> = [[4, 8, 6], [8, 6, 7], [4, 7, 2], [8], [7], [6]]
   art = Art { columns: 1, squares: colors.map(own => marks(own)), pins: [] }
   expect_no_worse(filled_up(edit rng, art, 3), 3)
+}
+
+// The checksum was taken from the version before frames were added.
+test "drawings without frames pack to the bytes that they used to" {
+  set_time_limit(120s)
+  var rng = random.new(0), checksum: u32 = 0
+  for round in 0..40 {
+    limit = PaletteCount(round % 8 + 1)
+    drawing = as_far_as_it_fits(any_art(edit rng, limit), limit).drawing()
+    checksum = crc.crc32(checksum, packer.pack(drawing, limit).encode())
+  }
+
+  expect checksum == 915_012_794
 }
