@@ -1,10 +1,13 @@
 # Notes
 
 ## Open questions about the spec
-- **May `--step` be negative?** The ticket sets no limit, so it counts back from frame 0: step -1 shows
-  each tile's last frame.
-- **May a frames file list a tile with just one frame?** It lists the tiles that have added frames, so
-  we took it that a count below 2 isn't laid out as it should be, and `show` refuses it.
+- **What should `--blank-zero` do if tile 0 is pinned?** The ticket doesn't mention pins, and rule 4
+  outranks it. If that square or one of its frames has a color, rules 4 and 10 can't both be kept, so
+  the drawing doesn't fit (exit 1), and those squares are named. If they're wholly transparent it packs
+  as it does without the option: the pin has tile 0 to itself, so unpinned transparent squares share
+  another tile, and aren't stored as zeros.
+- **Should a transparent square that's pinned to another tile be stored as zeros?** We took it that it
+  shouldn't. It keeps its number, by rule 4, so that its animation still reaches it.
 
 ## Rules that must always hold
 1. What the old unpacker shows is what I drew, in every pixel. At every step of an animation, that's
@@ -13,11 +16,15 @@
 3. Slot 0 of every palette is transparent, and only my transparent pixels use it.
 4. A square that I pinned has the tile number that I gave it, and no other square has that number.
 5. Whatever the old packer could pack still packs, in no more tiles, so long as frames add no color
-   to their squares.
+   to their squares. `--blank-zero` may cost one tile more, so a full drawing may not fit with it, and
+   nor does one that pins colors to tile 0.
 6. If my drawing doesn't fit, I'm told which squares to mend, and my last files are left alone.
 7. My drawing is only refused for its colors if no palettes could hold them along with its frames'.
 8. `compare` only says that a file matches my drawing if the old unpacker shows that it does.
-9. A drawing without frames packs to the same bytes as it did before there were frames, as quickly.
+9. Without `--blank-zero`, every drawing gives the same files and messages as before there was that
+   option, as quickly. One without frames packs to the same bytes as before there were frames.
+10. In a background packed with `--blank-zero`, a map entry of two zero bytes shows nothing but
+    transparency, at every step of an animation.
 
 ## Other rules
 - A quick search for palettes will do. So now and then a nearly full drawing is refused for want of
@@ -37,6 +44,8 @@
   a tie. A square is only named if its colors can't fit along with those that were kept.
 - When tiles run out, the squares of the least used tiles are named, and never a pinned one. Tiles
   are only counted once there's no trouble with colors or pins.
+- With `--blank-zero`, a wholly transparent square isn't named for want of a tile. The one exception is
+  when all 1,024 numbers are pinned, tile 0 too, since no other square could then give way.
 - A drawing is at most 65,535 squares wide and high, as the file's header is. Only one mistake in its
   text is reported: the first line that can't be read or strip that's cut short, or else a wrong
   size, or else the first pin that's outside the drawing or on a square that's already pinned, or
@@ -50,6 +59,8 @@
 - The frames are saved before the background. So if a failed write leaves just one file new, it's the
   frames, and their checksum shows it unless the background was to stay the same.
 - If `--out` or `--frames` is standard output, as `/dev/stdout` is, the summary goes to standard error.
+- `--step` may be negative, and counts back from frame 0: step -1 shows each tile's last frame.
+- `show` refuses a frames file that lists a tile with fewer than two frames.
 - `show` reports the first of these: a background that's refused, a frames file that's laid out wrongly,
   a wrong checksum, a missing tile.
 - `compare` exits with 0 if only the old packer gives up.
