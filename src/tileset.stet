@@ -5,7 +5,7 @@ import ./color_groups { is_within }
 import ./drawing { Drawing }
 import ./file_spec
 import ./handheld {
-  Flip, Palette, Tile, TileNumber, area, flipped, max_palettes, max_tiles, tile_of,
+  Flip, Palette, Tile, TileNumber, area, blank_tile, flipped, max_palettes, max_tiles, tile_of,
 }
 import ./refusals
 import ./rules
@@ -89,6 +89,8 @@ fn free_numbers(pins: Map<Size, TileNumber>) -> List<TileNumber> {
   free
 }
 
+fn is_zero_free(pins: Map<Size, TileNumber>) -> Bool { pins.all((_, pin) => pin != 0) }
+
 // None of these squares is pinned, and no two have the same tile.
 spec fn have_different_tiles(squares: [Size], cuts: [Cut], pins: Map<Size, TileNumber>) -> Bool {
   every square in squares { square < cuts.size and not pins.has(square) }
@@ -101,8 +103,14 @@ spec fn need_more_tiles(cuts: [Cut], pins: Map<Size, TileNumber>, room: Int) -> 
   }
 }
 
-// Blames the tiles that the fewest squares use, and of those the last to appear.
-fn out_of_tiles(cuts: [Cut], pins: Map<Size, TileNumber>, room: Size) -> OutOfTiles {
+// Blames the tiles that the fewest squares use, and of those the last to appear. With `blank_zero`,
+// the blank tile is the first to be given room.
+fn out_of_tiles(
+  cuts: [Cut],
+  pins: Map<Size, TileNumber>,
+  room: Size,
+  blank_zero: Bool,
+) -> OutOfTiles {
   proved require need_more_tiles(cuts, pins, room)
   claim result.squares.size > 0
     and every square in result.squares { square < cuts.size and not pins.has(square) }
@@ -124,9 +132,15 @@ fn out_of_tiles(cuts: [Cut], pins: Map<Size, TileNumber>, room: Size) -> OutOfTi
     pigeonhole(squares, square => cuts[square].tile, users.keys())
   }
 
+  var left = room
+  if blank_zero and room > 0 and (users.has(blank_tile) or is_zero_free(pins)) {
+    users.retain((tile, _) => tile != blank_tile)
+    left -= 1
+  }
+
   by_use = users.values().sorted_by(squares => -squares.size)
-  prove by_use[room].size > 0
-  OutOfTiles { squares: by_use[room..].flatten().sorted() }
+  prove by_use[left].size > 0
+  OutOfTiles { squares: by_use[left..].flatten().sorted() }
 }
 
 // Pinned squares have their own numbers, and the others only share a number if they share a tile.
@@ -142,8 +156,9 @@ spec fn are_numbered(cuts: [Cut], pins: Map<Size, TileNumber>, numbers: [TileNum
   }
 }
 
-// Returns each square's tile number.
-fn number_tiles(cuts: [Cut], pins: Map<Size, TileNumber>) -> List<TileNumber> {
+// Returns each square's tile number. With `blank_zero`, 0 goes to the blank tile even if no square
+// shows that, unless a pin has 0 to itself.
+fn number_tiles(cuts: [Cut], pins: Map<Size, TileNumber>, blank_zero: Bool) -> List<TileNumber> {
   claim if succeeds {
     are_numbered(cuts, pins, result) and result.size == cuts.size
   }
@@ -159,6 +174,7 @@ fn number_tiles(cuts: [Cut], pins: Map<Size, TileNumber>) -> List<TileNumber> {
   free = free_numbers(pins)
   spec var firsts = List<Size>()
   var shared = Map<Tile, TileNumber>(), numbers = List<TileNumber>()
+  if blank_zero and is_zero_free(pins) { shared[blank_tile] = 0 }
   for square, each_cut in cuts {
     invariant numbers.size == square and shared.size <= free.size
     invariant every at in 0..shared.size { shared.value_at(at) == free[at] }
@@ -175,7 +191,7 @@ fn number_tiles(cuts: [Cut], pins: Map<Size, TileNumber>) -> List<TileNumber> {
     } else {
       spec firsts = firsts + [square]
       prove have_different_tiles(firsts, cuts, pins)
-      number = free.get(shared.size) else fail out_of_tiles(cuts, pins, free.size)
+      number = free.get(shared.size) else fail out_of_tiles(cuts, pins, free.size, blank_zero)
       shared[each_cut.tile] = number
       numbers.push(number)
     }
@@ -230,7 +246,7 @@ pub spec fn is_faithful(background: Background, drawing: Drawing) -> Bool {
     }
 }
 
-pub fn assemble(drawing: Drawing, plan: Plan) -> Background {
+pub fn assemble(drawing: Drawing, plan: Plan, blank_zero: Bool = false) -> Background {
   proved require pins_agree(drawing, plan) and are_suited(drawing, plan.palettes, plan.choices)
   proved require treats_alike(drawing, plan.choices)
   proved require plan.palettes.size <= max_palettes
@@ -266,7 +282,7 @@ pub fn assemble(drawing: Drawing, plan: Plan) -> Background {
     }
   }
 
-  numbers = number_tiles(cuts, drawing.pins)
+  numbers = number_tiles(cuts, drawing.pins, blank_zero)
   prove every first, number in numbers {
     every second in 0..numbers.size {
       if numbers[second] == number { cuts[first].tile == cuts[second].tile }

@@ -3,10 +3,10 @@ import ./legacy { Legacy }
 import ./sketches { drawing_of, marks, mirrored, numbered_shape, upside_down }
 
 // Assembles squares that all use one palette, and checks the result with the old unpacker.
-fn assembled(squares: [Pixels], pins: [(Int, Int)] = []) -> Background {
+fn assembled(squares: [Pixels], pins: [(Int, Int)] = [], blank_zero: Bool = false) -> Background {
   drawing = drawing_of(squares, pins)
   plan = Plan { palettes: [[0, 1, 2, 3]], choices: List.filled(squares.size, 0) }
-  background = assemble(drawing, plan)
+  background = assemble(drawing, plan, blank_zero)
   expect Legacy.unpack(background.encode()).pixels == drawing.pixels
   background
 }
@@ -49,4 +49,53 @@ test "every square of a tile that loses is blamed, in reading order, and the res
 test "a pin takes up a number, and is never blamed" {
   squares = List.filled_by(1024, numbered_shape) + [numbered_shape(0)]
   expect assembled(squares, [(1024, 9)]) fails OutOfTiles { squares: [1023] }
+}
+
+const empty = marks([])
+
+test "with blank_zero, transparent squares have tile 0, and the others are numbered from 1" {
+  (flag, dot) = (marks([1, 2]), marks([3]))
+  expect assembled([flag, empty, dot, mirrored(flag), empty], blank_zero: true).numbers()
+    == [1, 0, 2, 1, 0]
+  expect assembled([flag, dot, dot], [(1, 1)], blank_zero: true).numbers() == [2, 1, 3]
+}
+
+test "with blank_zero, a pinned transparent square keeps its number to itself" {
+  dot = marks([3])
+  expect assembled([dot, empty, empty], [(1, 5)], blank_zero: true).numbers() == [1, 5, 0]
+  expect assembled([dot, empty, empty], [(1, 0)], blank_zero: true).numbers() == [1, 0, 2]
+}
+
+test "the blank tile is one of the 1,024, whether or not a square shows it" {
+  blanks = List.filled(each(0, 1), empty)
+  expect assembled(List.filled_by(1023, numbered_shape) + blanks, blank_zero: true).tile_count()
+    == 1024
+  expect assembled(
+    List.filled_by(1024, numbered_shape) + blanks,
+    blank_zero: true,
+  ) fails OutOfTiles { squares: [1023] }
+}
+
+test "only blank_zero spares a transparent square whose tile is the least used" {
+  squares = List.filled_by(2048, at => numbered_shape(at % 1024)) + [empty]
+  expect assembled(squares) fails OutOfTiles { squares: [2048] }
+  expect assembled(squares, blank_zero: true) fails OutOfTiles { squares: [1023, 2047] }
+}
+
+test "a transparent square is spared if tile 0 is pinned, unless every number is" {
+  squares = [empty].list() + List.filled_by(1023, numbered_shape) + [empty]
+  expect assembled(squares, [(0, 0)], blank_zero: true) fails OutOfTiles { squares: [1023] }
+
+  pins = List.filled_by(1024, at => (at, at))
+  expect assembled(squares, pins[..1023], blank_zero: true) fails OutOfTiles { squares: [1023] }
+  expect assembled(squares, pins, blank_zero: true) fails OutOfTiles { squares: [1024] }
+}
+
+test "if every other number is pinned, tile 0 is only for transparent squares" {
+  squares = List.filled_by(1023, numbered_shape) + [empty]
+  pins = List.filled_by(1023, at => (at, at + 1))
+  expect assembled(squares, pins, blank_zero: true).numbers()[1023] == 0
+  expect assembled(squares + [marks([2])], pins, blank_zero: true) fails OutOfTiles {
+    squares: [1024],
+  }
 }
