@@ -13,6 +13,7 @@ pub type Reason =
   | too_many_colors(List<u8>)
   | no_palette(Colors)
   | unlike_pinned(square: Size, tile: TileNumber)  // That's the first square with this pin.
+  | colors_in_tile_zero(List<u8>)
   | no_tile
 
 pub data Misfit { square: Size, reason: Reason }
@@ -30,6 +31,7 @@ pub spec fn Misfit.is_fair(self, drawing: Drawing, limit: Int) -> Bool {
     :unlike_pinned(first, tile) => drawing.pins.get(@square) == tile
       and drawing.pins.get(first) == tile
       and not refusals.are_alike(drawing, @square, first)
+    :colors_in_tile_zero(_) => drawing.pins.get(@square) == 0
     :no_tile => not drawing.pins.has(@square) and refusals.has_too_many_squares(drawing)
   }
 }
@@ -73,6 +75,20 @@ fn pin_misfits(drawing: Drawing) -> List<Misfit> {
   misfits
 }
 
+// Tile 0 can't stay blank if a square that's pinned to it has a color, in any frame.
+fn zero_misfits(drawing: Drawing) -> List<Misfit> {
+  var misfits = List<Misfit>()
+  for square, tile in drawing.pins {
+    if tile != 0 { continue }
+    colors = drawing.colors_of(square).sorted()
+    if not colors.is_empty() {
+      misfits.push(Misfit { square, reason: :colors_in_tile_zero(colors) })
+    }
+  }
+
+  misfits
+}
+
 // The needs that most squares have come first, so that few squares are left without a palette.
 fn needs_by_popularity(colors: [List<u8>]) -> List<Colors> {
   claim every need in result { colors.has(need) }
@@ -104,7 +120,7 @@ fn color_misfits(colors: [List<u8>], groups: [Colors]) -> List<Misfit> {
     misfit.square < colors.size and match misfit.reason {
       :too_many_colors(own) => own == colors[misfit.square] and own.size > 3
       :no_palette(own) => own == colors[misfit.square] and not has_group(own, groups)
-      :unlike_pinned(_, _) | :no_tile => false
+      :unlike_pinned(_, _) | :colors_in_tile_zero(_) | :no_tile => false
     }
   }
 
@@ -180,7 +196,7 @@ fn group_colors(drawing: Drawing, limit: PaletteCount) -> (List<Colors>, List<Mi
 }
 
 // Tiles depend on palettes, so they're only counted once every square has one.
-pub fn pack(drawing: Drawing, limit: PaletteCount) -> Background {
+pub fn pack(drawing: Drawing, limit: PaletteCount, blank_zero: Bool = false) -> Background {
   claim if succeeds {
     tileset.is_faithful(result, drawing) and result.palettes.size <= limit
   }
@@ -200,13 +216,14 @@ pub fn pack(drawing: Drawing, limit: PaletteCount) -> Background {
   claim terminates
 
   (groups, without_palettes) = group_colors(drawing, limit)
-  misfits = without_palettes + pin_misfits(drawing)
+  var misfits = without_palettes + pin_misfits(drawing)
+  if blank_zero { misfits.append(zero_misfits(drawing)) }
   if not misfits.is_empty() {
     prove misfits[0].is_fair(drawing, limit)
     fail DoesNotFit { misfits: misfits.sorted_by(misfit => misfit.square) }
   }
 
-  tileset.assemble(drawing, recolor.plan(drawing, groups, limit)) catch e {
+  tileset.assemble(drawing, recolor.plan(drawing, groups, limit), blank_zero) catch e {
     fail DoesNotFit { misfits: e.squares.map(square => Misfit { square, reason: :no_tile }) }
   }
 }

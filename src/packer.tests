@@ -1,8 +1,9 @@
+import ./animation
 import ./handheld { Pixels }
 import ./legacy { Legacy }
 import ./sketches {
-  Art, FewRows, FrameSketches, Sketches, art_from, drawing_of, expect_rules_kept, marks, mirrored,
-  numbered_shape, painted_shape,
+  Art, FewRows, FrameSketches, Sketch, Sketches, art_from, drawing_of, expect_rules_kept, marks,
+  mirrored, map_entries, numbered_shape, painted_shape,
 }
 
 test "a packed file keeps the spec's rules" (
@@ -231,5 +232,91 @@ test "a drawing is refused just when no palettes hold its colors along with its 
   expect_rules_kept(background.encode(), art, limit)
   for square, need in needs {
     expect Set.of(background.palettes[background.map[square].palette]).has_all(need)
+  }
+}
+
+test "with blank_zero, each square that pins a color to tile 0 is reported, with the other misfits" {
+  squares = [marks([2, 1]), marks([1, 2, 3, 4]), marks([2, 1]), marks([]), marks([1])]
+  drawing = drawing_of(squares, [(3, 0), (2, 0), (0, 0), (4, 1)])
+  expect pack(drawing, 8, blank_zero: true) fails DoesNotFit {
+    misfits: [
+      Misfit { square: 0, reason: :colors_in_tile_zero([1, 2]) },
+      Misfit { square: 1, reason: :too_many_colors([1, 2, 3, 4]) },
+      Misfit { square: 2, reason: :colors_in_tile_zero([1, 2]) },
+      Misfit { square: 3, reason: :unlike_pinned(0, 0) },
+    ],
+  }
+}
+
+test "with blank_zero, tile 0 can only have frames that are transparent too" {
+  art = Art { columns: 2, squares: [[1; 64], marks([])], pins: [(1, 0)], frames: [(0, marks([]))] }
+
+  expect map_entries(pack(art.drawing(), 8, blank_zero: true).encode(), art) == [1, 0]
+  expect pack(
+    Art { ..art, frames: art.frames + [(0, marks([7]))] }.drawing(),
+    8,
+    blank_zero: true,
+  ) fails DoesNotFit { misfits: [Misfit { square: 1, reason: :colors_in_tile_zero([7]) }] }
+}
+
+// The model starts from the map without the option. Transparent squares become zeros, and the other
+// tiles take the numbers from 1 that aren't pinned, as they first appear.
+fn renumbered(entries: [Int], art: Art) -> List<Int> {
+  pins = Map.of_pairs(art.pins)
+  free = List.filled_by(1023, at => at + 1).filter(number => not pins.values().has(number))
+  var numbers = Map<Int, Int>(), changed = List<Int>()
+  for square, entry in entries {
+    if pins.has(square) {
+      changed.push(entry)
+    } else if art.squares[square] == marks([]) and not pins.values().has(0) {
+      changed.push(0)
+    } else {
+      changed.push(entry / 0x400 * 0x400 + numbers.get_or_insert(entry % 0x400, free[numbers.size]))
+    }
+  }
+
+  changed
+}
+
+test "blank_zero only renumbers the tiles, and zeros then show nothing at any step" (
+  sketches: Sketches,
+  rows: FewRows,
+  frames: FrameSketches,
+  limit: PaletteCount,
+) {
+  // Some sketches are rubbed out, so that wholly transparent squares are common.
+  rubbed = sketches.map(((sketch, pin)) => {
+    (if sketch.inks[0] == 1 { Sketch { ..sketch, inks: [0; 3] } } else { sketch }, pin)
+  })
+
+  art = art_from(rubbed, rows).with_frames(frames).within_three_colors()
+  drawing = art.drawing()
+  plain = pack(drawing, limit) catch DoesNotFit(_) {
+    expect pack(drawing, limit, blank_zero: true) fails DoesNotFit { .. }
+    return
+  }
+
+  if art.pins.any(((square, tile)) => {
+    tile == 0 and art.frames_of(square).any(frame => frame != marks([]))
+  }) {
+    expect pack(drawing, limit, blank_zero: true) fails DoesNotFit { .. }
+    return
+  }
+
+  background = pack(drawing, limit, blank_zero: true)
+  file = background.encode()
+  expect_rules_kept(file, art, limit)
+  expect background.palettes == plain.palettes
+  expect map_entries(file, art) == renumbered(map_entries(plain.encode(), art), art)
+  expect 0 <= background.tile_count() - plain.tile_count() <= 1
+  expect file[12 + 4 * plain.palettes.size..][..16].all(byte => byte == 0)
+
+  frames_file = animation.file_for(background, drawing, file)
+  for step in 0..=art.frames.size {
+    var played = animation.play(file, frames_file, step)
+    expect Legacy.unpack(played).pixels == art.at_step(step).pixels()
+
+    for at in file.size - 2 * art.squares.size..file.size { played[at] = 0 }
+    expect Legacy.unpack(played).pixels.all(color => color == 0)
   }
 }

@@ -17,14 +17,15 @@ pub fn mistake(file_name: Str, bad: BadDrawing) -> Text {
 }
 
 fn misfit_line(file_name: Str, drawing: Drawing, misfit: Misfit) -> Text {
+  counted = if drawing.is_animated(misfit.square) { "colors with its frames" } else { "colors" }
   problem = match misfit.reason {
-    :too_many_colors(colors) => {
-      counted = if drawing.is_animated(misfit.square) { "colors with its frames" } else { "colors" }
+    :too_many_colors(colors) =>
       "has {colors.size} {counted} ({color_list(colors)}), but a palette holds {colors_per_palette}"
-    }
     :no_palette(colors) => "has colors ({color_list(colors)}) that no palette has room for"
     :unlike_pinned(first, tile) =>
       "isn't like square {drawing.name_of(first)}, but both are pinned to tile {tile}"
+    :colors_in_tile_zero(colors) =>
+      "has {counted} ({color_list(colors)}), so it can't be pinned to tile 0 with --blank-zero"
     :no_tile => "needs a tile, but all {max_tiles.with_commas()} are taken"
   }
 
