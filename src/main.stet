@@ -1,5 +1,5 @@
-// tilepack pack DRAWING --out FILE [--frames FILE]
-// tilepack compare DRAWING
+// tilepack pack DRAWING --out FILE [--frames FILE] [--blank-zero]
+// tilepack compare DRAWING [--blank-zero]
 // tilepack show BACKGROUND [--frames FILE [--step N]]
 //
 // This module reads and writes the files. README.md describes the commands.
@@ -38,10 +38,12 @@ data Pack {
   out: cli.File,                          // the file to write
   frames: cli.File?,                      // the file to write the animated tiles' frames to
   palettes: PaletteCount = max_palettes,  // use at most N palettes
+  blank_zero: Bool,                       // keep tile 0 transparent, so that zeros clear the map
 }
 
 data Compare {
   palettes: PaletteCount = max_palettes,  // use at most N palettes
+  blank_zero: Bool,                       // keep tile 0 transparent, in the new packer alone
 }
 
 data Show {
@@ -175,7 +177,7 @@ fn pack(source: cli.File, options: Pack) {
 
   drawing = read_drawing(source)
   check_outputs(source, drawing, options)
-  background = packer.pack(drawing, options.palettes) catch e {
+  background = packer.pack(drawing, options.palettes, options.blank_zero) catch e {
     fail does_not_fit(source, drawing, e)
   }
 
@@ -240,7 +242,7 @@ fn compare(source: cli.File, options: Compare) {
     Outcome.stopped(drawing.name_of(e.square), e.reason)
   }
 
-  background = packer.pack(drawing, options.palettes) catch e {
+  background = packer.pack(drawing, options.palettes, options.blank_zero) catch e {
     io.write_stdout(comparison.side_by_side(old_outcome, :does_not_fit))
     fail does_not_fit(source, drawing, e)
   }

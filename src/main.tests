@@ -430,3 +430,109 @@ test "if only the frames could be saved, their checksum shows it" with scenarios
       == refused("a.fr: these frames are for another background")
   })
 }
+
+const nothing = marks([])
+
+test "--blank-zero puts the blank tile first, and stores its squares as zeros" with scenarios {
+  with_tool(() => {
+    write_file("art", text_of([wall, nothing]))
+    header = concat(["HBG1", [2, 0, 1, 0, 2, 0, 1, 0], [0, 4, 0, 0]])
+    (blank, solid) = (List.filled(16, u8(0)), List.filled(16, u8(0x55)))
+    packed = CommandResult {
+      stdout: "2 squares in 2 tiles and 1 palette, 52 bytes\npalette 0: . 4 . .\n",
+    }
+
+    expect run_command("pack art -o a.bg --blank-zero") == packed
+    expect read_file_bytes("a.bg") == concat([header, blank, solid, [1, 0, 0, 0]])
+    expect run_command("pack art -o a.bg") == packed
+    expect read_file_bytes("a.bg") == concat([header, solid, blank, [0, 0, 1, 0]])
+  })
+}
+
+test "--blank-zero still shares flipped tiles, and show is as it was" with scenarios {
+  with_tool(() => {
+    slope = handheld.pixels_by(at => if at % 8 <= at / 8 { 4 } else { 0 })
+    squares = [slope, nothing, mirrored(slope), wall, nothing, wall]
+    write_file("art", Art { columns: 3, squares, pins: [] }.text())
+    expect run_command("pack art -o a.bg --blank-zero") == CommandResult {
+      stdout: "6 squares in 3 tiles and 1 palette, 76 bytes\npalette 0: . 4 . .\n",
+    }
+
+    expect run_command("show a.bg")
+      == CommandResult { stdout: shown(squares[..3]).stdout + shown(squares[3..]).stdout }
+  })
+}
+
+test "the blank tile is counted once, with no transparent square or nothing else" with scenarios {
+  with_tool(() => {
+    write_file("art", text_of([wall, wall]))
+    expect run_command("pack art -o a.bg --blank-zero") == CommandResult {
+      stdout: "2 squares in 2 tiles and 1 palette, 52 bytes\npalette 0: . 4 . .\n",
+    }
+
+    write_file("art", text_of([nothing, nothing]))
+    expect run_command("pack art -o a.bg --blank-zero") == CommandResult {
+      stdout: "2 squares in 1 tile and 1 palette, 36 bytes\npalette 0: . . . .\n",
+    }
+  })
+}
+
+test "compare gives --blank-zero to the new packer alone" with scenarios {
+  with_tool(() => {
+    write_file("art", text_of([wall, wall]))
+    expect run_command("compare art --blank-zero") == CommandResult {
+      stdout: """
+        packer  tiles  palettes  bytes  result
+        old         1         1     36  matches the drawing
+        new         2         1     52  matches the drawing
+
+        """,
+    }
+
+    write_file("art", text_of([wall, wall], [(1, 0)]))
+    expect run_command("compare art --blank-zero") == CommandResult {
+      exit_code: 1,
+      stdout: """
+        packer  tiles  palettes  bytes  result
+        old         2         1     52  matches the drawing
+        new         -         -      -  doesn't fit
+
+        """,
+      stderr: """
+        art:1: square 1,0 has colors (4), so it can't be pinned to tile 0 with --blank-zero
+        art: 1 square doesn't fit
+
+        """,
+    }
+  })
+}
+
+test "what doesn't fit with --blank-zero is named, and the files are left alone" with scenarios {
+  with_tool(() => {
+    write_file("art.fr", "earlier")
+    cases: List<(Text, Text)> = [
+      (
+        text_of([nothing, marks([1, 2, 3, 4])]),
+        "1,0 has 4 colors (1 2 3 4), but a palette holds 3",
+      ),
+      (
+        text_of(List.filled_by(1024, numbered_shape) + [nothing]),
+        "1023,0 needs a tile, but all 1,024 are taken",
+      ),
+      (
+        text_of([wall, nothing], [(1, 0)]) + strip_of([(0, flare)]),
+        "1,0 has colors with its frames (1 2), so it can't be pinned to tile 0 with --blank-zero",
+      ),
+    ]
+
+    for (art, problem) in cases {
+      write_file("art", art)
+      expect run_command("pack art -o art.bg --frames art.fr --blank-zero") == CommandResult {
+        exit_code: 1,
+        stderr: "art:1: square {problem}\nart: 1 square doesn't fit\n",
+      }
+    }
+
+    expect read_file("art.bg") == "earlier" and read_file("art.fr") == "earlier"
+  })
+}
