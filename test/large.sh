@@ -40,6 +40,23 @@ test "$code" -eq 1
 test "$(grep -c 'needs a tile' err)" -eq 63
 test ! -e crowded.bg
 
+# A blank tile 0 leaves no room for the last of 1,024 shapes, but does for 1,023.
+code=0
+"$PROGRAM" pack wide.txt -o zero.bg --blank-zero 2> err || code=$?
+test "$code" -eq 1
+test "$(grep -c 'needs a tile' err)" -eq 63
+test ! -e zero.bg
+
+draw 65534 1 1023 | sed 's/$/. . . . . . . ./' > zero.txt
+"$PROGRAM" pack zero.txt -o zero.bg --blank-zero > out
+grep -qx '65,535 squares in 1,024 tiles and 8 palettes, 147,498 bytes' out
+test "$(tail -c 2 zero.bg | od -An -tx1)" = ' 00 00'
+
+# With zeros over its map, that background shows nothing.
+{ head -c $((147498 - 2 * 65535)) zero.bg; head -c $((2 * 65535)) /dev/zero; } > wiped.bg
+"$PROGRAM" show wiped.bg > shown.txt
+test "$(tr -d ' \n' < shown.txt | tr -s .)" = .
+
 # Every tile is pinned, to 63 or 64 squares, and has all the frames that it may. Frame F of tile T
 # is shape T + F, so a step shows the same row of shapes, from further along.
 draw 1278 1 1278 > shapes.txt
