@@ -7,6 +7,7 @@ import ./drawing { Drawing }
 import ./file_spec
 import ./frames_spec
 import ./handheld { Palette, Pixels, Tile, TileNumber, area, max_frames, max_tiles, tile_of }
+import ./refusals
 import ./rules
 import ./tileset
 
@@ -159,6 +160,10 @@ pub fn file_for(background: Background, drawing: Drawing, file: [u8]) -> List<u8
   proved require tileset.is_faithful(background, drawing)
   proved require file == background.encode() and rules.all_hold(file, drawing, 8)
   claim rules.plays_every_step(result, file, drawing)
+  claim if rules.keeps_zero_blank(file, drawing) and refusals.pins_no_color_to_zero(drawing, []) {
+    rules.zeros_show_nothing_at_any_step(result, file)
+  }
+
   claim never panics
 
   animations = animations_of(background, drawing)
@@ -179,6 +184,7 @@ pub fn file_for(background: Background, drawing: Drawing, file: [u8]) -> List<u8
 
   prove every animation in animations { animation.tile < file_spec.tile_count(file) }
   proof plays_as_drawn(frames, file, drawing)
+  proof zero_stays_blank(frames, file, drawing)
   frames
 }
 

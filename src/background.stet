@@ -61,6 +61,12 @@ pub fn Background.encode(self) -> List<u8> {
     every at in 0..area { file_spec.tile_slot(result, number, at) == tile[at] }
   }
 
+  claim if (@tiles.get(0) else handheld.blank_tile) == handheld.blank_tile {
+    every at in 0..bytes_per_tile {
+      file_spec.byte(result, file_spec.tiles_start(result) + at) == 0
+    }
+  }
+
   claim every square, placement in @map {
     file_spec.tile_number(result, square) == placement.tile
       and file_spec.flip_bits(result, square) == Int(placement.flip)

@@ -130,6 +130,12 @@ spec fn are_frames_for(file: [u8], art: Drawing, options: Pack, path: Path, save
   options.frames is some(frames)
     and path == frames.path()
     and rules.plays_every_step(saved, file, art)
+    and if options.blank_zero { rules.zeros_show_nothing_at_any_step(saved, file) }
+}
+
+spec fn is_background_for(file: [u8], art: Drawing, options: Pack) -> Bool {
+  rules.all_hold(file, art, options.palettes)
+    and if options.blank_zero { rules.keeps_zero_blank(file, art) }
 }
 
 fn pack(source: cli.File, options: Pack) {
@@ -139,7 +145,7 @@ fn pack(source: cli.File, options: Pack) {
     any read_drawing(from) returned art {
       from == source
         and any Legacy.unpack(file) returned shown {
-          rules.all_hold(file, art, options.palettes)
+          is_background_for(file, art, options)
             and shown.pixels == art.pixels
             and ((path == options.out.path() and saved == file)
               or are_frames_for(file, art, options, path, saved))
@@ -153,7 +159,7 @@ fn pack(source: cli.File, options: Pack) {
     any read_drawing(_) returned art {
       any io.save(out, file) returned _ {
         out == options.out.path()
-          and rules.all_hold(file, art, options.palettes)
+          and is_background_for(file, art, options)
           and ((options.frames is none and art.frames.is_empty())
             or any io.save(path, saved) returned _ {
               are_frames_for(file, art, options, path, saved)
@@ -171,8 +177,9 @@ fn pack(source: cli.File, options: Pack) {
 
   // If it says that the drawing doesn't fit, it has ground to, and has left the files alone.
   claim if fails Failure { trouble: :does_not_fit, .. } {
-    io.save never called
-      and any read_drawing(_) returned art { not refusals.has_to_pack(art, options.palettes) }
+    io.save never called and any read_drawing(_) returned art {
+      not refusals.has_to_pack(art, options.palettes, options.blank_zero)
+    }
   }
 
   drawing = read_drawing(source)

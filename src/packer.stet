@@ -22,7 +22,7 @@ pub data Misfit { square: Size, reason: Reason }
 pub data DoesNotFit { misfits: List<Misfit> }
 
 // The square is in the drawing, and there's ground for the reason that's given.
-pub spec fn Misfit.is_fair(self, drawing: Drawing, limit: Int) -> Bool {
+pub spec fn Misfit.is_fair(self, drawing: Drawing, limit: Int, blank_zero: Bool) -> Bool {
   @square < drawing.columns * drawing.rows and match @reason {
     :too_many_colors(_) => every palette: Palette {
       not refusals.can_show(palette, drawing, @square)
@@ -31,9 +31,16 @@ pub spec fn Misfit.is_fair(self, drawing: Drawing, limit: Int) -> Bool {
     :unlike_pinned(first, tile) => drawing.pins.get(@square) == tile
       and drawing.pins.get(first) == tile
       and not refusals.are_alike(drawing, @square, first)
-    :colors_in_tile_zero(_) => drawing.pins.get(@square) == 0
-    :no_tile => not drawing.pins.has(@square) and refusals.has_too_many_squares(drawing)
+    :colors_in_tile_zero(_) =>
+      blank_zero and drawing.pins.get(@square) == 0 and not refusals.is_colorless(drawing, @square)
+    :no_tile => refusals.may_lack_a_tile(drawing, @square, blank_zero)
+      and refusals.has_too_many_squares(drawing, blank_zero)
   }
+}
+
+proof fn is_ground_to_refuse(misfit: Misfit, drawing: Drawing, limit: Int, blank_zero: Bool) {
+  require misfit.is_fair(drawing, limit, blank_zero)
+  claim not refusals.has_to_pack(drawing, limit, blank_zero)
 }
 
 spec fn squares_of(misfits: [Misfit]) -> List<Size> {
@@ -47,7 +54,7 @@ spec fn squares_of(misfits: [Misfit]) -> List<Size> {
 fn pin_misfits(drawing: Drawing) -> List<Misfit> {
   claim refusals.pins_are_alike(drawing, squares_of(result))
   claim every misfit in result {
-    misfit.reason is :unlike_pinned(_, _) and misfit.is_fair(drawing, 0)
+    misfit.reason is :unlike_pinned(_, _) and misfit.is_fair(drawing, 0, false)
   }
 
   claim never panics
@@ -62,7 +69,7 @@ fn pin_misfits(drawing: Drawing) -> List<Misfit> {
 
     invariant every pin, first in firsts { first < square and drawing.pins.get(first) == pin }
     invariant every misfit in misfits {
-      misfit.reason is :unlike_pinned(_, _) and misfit.is_fair(drawing, 0)
+      misfit.reason is :unlike_pinned(_, _) and misfit.is_fair(drawing, 0, false)
     }
 
     tile = drawing.pins.get(square) else continue
@@ -77,9 +84,28 @@ fn pin_misfits(drawing: Drawing) -> List<Misfit> {
 
 // Tile 0 can't stay blank if a square that's pinned to it has a color, in any frame.
 fn zero_misfits(drawing: Drawing) -> List<Misfit> {
+  claim refusals.pins_no_color_to_zero(drawing, squares_of(result))
+  claim every misfit in result {
+    misfit.reason is :colors_in_tile_zero(_) and misfit.is_fair(drawing, 0, true)
+  }
+
+  claim never panics
+
   var misfits = List<Misfit>()
   for square, tile in drawing.pins {
+    invariant every done, pin in drawing.pins {
+      _rest.has(done)
+        or pin != 0
+        or squares_of(misfits).has(done)
+        or refusals.is_colorless(drawing, done)
+    }
+
+    invariant every misfit in misfits {
+      misfit.reason is :colors_in_tile_zero(_) and misfit.is_fair(drawing, 0, true)
+    }
+
     if tile != 0 { continue }
+    proof tileset.needs_no_color(drawing, square)
     colors = drawing.colors_of(square).sorted()
     if not colors.is_empty() {
       misfits.push(Misfit { square, reason: :colors_in_tile_zero(colors) })
@@ -171,7 +197,10 @@ spec fn is_need_of(need: [u8], drawing: Drawing, square: Size) -> Bool {
 fn group_colors(drawing: Drawing, limit: PaletteCount) -> (List<Colors>, List<Misfit>) {
   claim result.0.size <= limit
   claim refusals.colors_fit(drawing, limit, squares_of(result.1))
-  claim every misfit in result.1 { misfit.is_fair(drawing, limit) }
+  claim every misfit in result.1 {
+    misfit.reason is not :no_tile and misfit.is_fair(drawing, limit, false)
+  }
+
   claim every square in 0..drawing.square_count() {
     has_group(drawing.colors_of(square), result.0)
       or any misfit in result.1 { misfit.square == square }
@@ -201,26 +230,39 @@ pub fn pack(drawing: Drawing, limit: PaletteCount, blank_zero: Bool = false) -> 
     tileset.is_faithful(result, drawing) and result.palettes.size <= limit
   }
 
-  claim if refusals.has_to_pack(drawing, limit) { succeeds }
+  claim if succeeds and blank_zero { tileset.keeps_zero_blank(result, drawing) }
+  claim if refusals.has_to_pack(drawing, limit, blank_zero) { succeeds }
   claim if fails DoesNotFit(why) {
-    why.misfits.size > 0 and every misfit in why.misfits { misfit.is_fair(drawing, limit) }
+    why.misfits.size > 0
+      and every misfit in why.misfits { misfit.is_fair(drawing, limit, blank_zero) }
   }
 
   // Every square that's in trouble with colors or pins is named.
   claim if fails DoesNotFit(why) {
     refusals.colors_fit(drawing, limit, squares_of(why.misfits))
       and refusals.pins_are_alike(drawing, squares_of(why.misfits))
+      and if blank_zero {
+        refusals.pins_no_color_to_zero(drawing, squares_of(why.misfits))
+      }
   }
 
   claim never panics except ["deep recursion"]
   claim terminates
 
   (groups, without_palettes) = group_colors(drawing, limit)
+  spec left_out = squares_of(without_palettes)
   var misfits = without_palettes + pin_misfits(drawing)
   if blank_zero { misfits.append(zero_misfits(drawing)) }
   if not misfits.is_empty() {
-    prove misfits[0].is_fair(drawing, limit)
-    fail DoesNotFit { misfits: misfits.sorted_by(misfit => misfit.square) }
+    proof is_ground_to_refuse(misfits[0], drawing, limit, blank_zero)
+    spec named = squares_of(misfits)
+    prove refusals.pins_are_alike(drawing, named)
+    prove if blank_zero { refusals.pins_no_color_to_zero(drawing, named) }
+    in_order = misfits.sorted_by(misfit => misfit.square)
+    prove every square in named { squares_of(in_order).has(square) }
+    prove every square in left_out { squares_of(in_order).has(square) }
+    prove refusals.colors_fit(drawing, limit, squares_of(in_order))
+    fail DoesNotFit { misfits: in_order }
   }
 
   tileset.assemble(drawing, recolor.plan(drawing, groups, limit), blank_zero) catch e {
@@ -232,6 +274,7 @@ pub fn pack(drawing: Drawing, limit: PaletteCount, blank_zero: Bool = false) -> 
 pub fn file_for(background: Background, drawing: Drawing) -> List<u8> {
   proved require tileset.is_faithful(background, drawing)
   claim rules.all_hold(result, drawing, background.palettes.size)
+  claim if tileset.keeps_zero_blank(background, drawing) { rules.keeps_zero_blank(result, drawing) }
   claim never panics
 
   background.encode()

@@ -8,7 +8,7 @@ import ./shapes {
   Coloring, arrangements_in, arrangements_in_any, fewest_arrangements, is_coloring_of,
 }
 import ./slot_search { Demand }
-import ./tileset { Plan, is_suited, treats_alike }
+import ./tileset { Plan, gives_colorless_zero, is_suited, treats_alike }
 
 // The squares of one shape, by their coloring.
 type Colorings = Map<Coloring, List<Size>>
@@ -91,6 +91,7 @@ fn survey_of(drawing: Drawing) -> Survey {
 
 fn first_palette(palettes: [Palette], suits: fn(Palette) -> Bool) -> PaletteNumber {
   claim result < palettes.size and suits(palettes[result])
+  claim if suits(palettes[0]) { result == 0 }
 
   palettes.find_where(suits) else panic("some palette suits each square")
 }
@@ -99,6 +100,7 @@ fn first_palette(palettes: [Palette], suits: fn(Palette) -> Bool) -> PaletteNumb
 fn pinned_choice(colors: [u8], palettes: [Palette]) -> PaletteNumber {
   proved require palettes.size <= max_palettes and has_palette(colors, palettes)
   claim result < palettes.size and is_within(colors, palettes[result])
+  claim if colors.is_empty() { result == 0 }
   claim never panics
 
   first_palette(palettes, palette => holds(palette, colors))
@@ -126,7 +128,8 @@ fn choose_for_shape(
   proved require palettes.size <= max_palettes and choices.size == drawing.square_count()
   proved require treats_alike(drawing, choices)
     and every _, squares in colorings { is_whole(squares, drawing) }
-  claim treats_alike(drawing, choices)
+  proved require gives_colorless_zero(drawing, choices)
+  claim treats_alike(drawing, choices) and gives_colorless_zero(drawing, choices)
   claim every square, choice in choices {
     choice == (old choices)[square] or is_suited(drawing, square, palettes, choice)
   }
@@ -144,6 +147,8 @@ fn choose_for_shape(
 
   kept = fewest_arrangements(colorings.map((own, _) => arrangements_in_any(palettes, own)))
   for coloring, squares in colorings {
+    invariant gives_colorless_zero(drawing, choices)
+
     // The colorings that are done keep palettes that suit them.
     invariant every own, done in colorings {
       _rest.has(own)
@@ -153,6 +158,16 @@ fn choose_for_shape(
     choice = first_palette(palettes, palette => (arrangements_in(palette, coloring) & kept) != 0)
     prove every square in squares { is_suited(drawing, square, palettes, choice) } by {
       shapes.has_every_color(coloring, drawing.colors_of(square), palettes[choice])
+    }
+
+    prove every square in squares {
+      if drawing.colors_of(square).is_empty() { choice == 0 }
+    } by {
+      prove is_coloring_of(coloring, drawing.colors_of(square))
+      if drawing.colors_of(square).is_empty() {
+        prove is_coloring_of(coloring, [])
+        prove arrangements_in(palettes[0], coloring) == arrangements_in(palettes[choice], coloring)
+      }
     }
 
     assign(squares, choice, edit choices)
@@ -173,6 +188,7 @@ fn choose_palettes(drawing: Drawing, survey: Survey, palettes: [Palette]) -> Lis
   }
 
   claim tileset.are_suited(drawing, palettes, result) and treats_alike(drawing, result)
+  claim gives_colorless_zero(drawing, result)
   claim if pins_are_alike(drawing) {
     every first, pin in drawing.pins {
       every second, other_pin in drawing.pins {
@@ -185,7 +201,7 @@ fn choose_palettes(drawing: Drawing, survey: Survey, palettes: [Palette]) -> Lis
 
   var choices: List<PaletteNumber> = List.filled(drawing.square_count(), 0)
   for _, colorings in survey {
-    invariant treats_alike(drawing, choices)
+    invariant treats_alike(drawing, choices) and gives_colorless_zero(drawing, choices)
     invariant every shape, done in survey {
       _rest.has(shape) or every _, squares in done {
         every square in squares { is_suited(drawing, square, palettes, choices[square]) }
@@ -285,7 +301,7 @@ pub fn plan(drawing: Drawing, groups: [Colors], limit: PaletteCount) -> Plan {
 
   proved require groups.size <= limit
   claim tileset.are_suited(drawing, result.palettes, result.choices)
-  claim treats_alike(drawing, result.choices)
+  claim treats_alike(drawing, result.choices) and gives_colorless_zero(drawing, result.choices)
   claim never panics
   claim result.palettes.size <= limit
   claim every palette in result.palettes { handheld.has_no_repeats(palette) }

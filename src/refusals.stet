@@ -3,7 +3,7 @@
 
 import ./drawing { Drawing }
 import ./handheld { Palette, TileNumber }
-import ./rules { added_frames, drawn }
+import ./rules { added_frames, drawn, is_transparent }
 
 // The palette has every color of the square, and of its frames.
 pub spec fn can_show(palette: Palette, drawing: Drawing, square: Size) -> Bool {
@@ -42,6 +42,18 @@ pub spec fn pins_are_alike(drawing: Drawing, left_out: [Size]) -> Bool {
   }
 }
 
+pub spec fn is_colorless(drawing: Drawing, square: Size) -> Bool {
+  is_transparent(drawing, square) and every frame in added_frames(drawing, square) {
+    every color in frame { color == 0 }
+  }
+}
+
+pub spec fn pins_no_color_to_zero(drawing: Drawing, left_out: [Size]) -> Bool {
+  every square, pin in drawing.pins {
+    if pin == 0 and not left_out.has(square) { is_colorless(drawing, square) }
+  }
+}
+
 pub spec fn is_pinned(number: Int, pins: Map<Size, TileNumber>) -> Bool {
   any _, pin in pins { pin == number }
 }
@@ -59,15 +71,31 @@ pub spec fn are_all_different(squares: [Size], drawing: Drawing) -> Bool {
   }
 }
 
+// With `blank_zero`, tile 0 is taken even if none of these squares can use it.
+pub spec fn numbers_needed(squares: [Size], drawing: Drawing, blank_zero: Bool) -> Int {
+  needs_one_more = blank_zero
+    and not is_pinned(0, drawing.pins)
+    and every square in squares { not is_transparent(drawing, square) }
+  if needs_one_more { squares.size + 1 } else { squares.size }
+}
+
 // There are more different squares than the pins leave numbers for.
-pub spec fn has_too_many_squares(drawing: Drawing) -> Bool {
+pub spec fn has_too_many_squares(drawing: Drawing, blank_zero: Bool) -> Bool {
   any squares: List<Size> {
-    squares.size > unpinned_numbers(drawing.pins) and are_all_different(squares, drawing)
+    numbers_needed(squares, drawing, blank_zero) > unpinned_numbers(drawing.pins)
+      and are_all_different(squares, drawing)
   }
 }
 
-pub spec fn has_to_pack(drawing: Drawing, limit: Int) -> Bool {
+// With `blank_zero`, a transparent square can only lack a tile if every number is pinned.
+pub spec fn may_lack_a_tile(drawing: Drawing, square: Size, blank_zero: Bool) -> Bool {
+  not drawing.pins.has(square)
+    and if blank_zero and is_transparent(drawing, square) { unpinned_numbers(drawing.pins) == 0 }
+}
+
+pub spec fn has_to_pack(drawing: Drawing, limit: Int, blank_zero: Bool) -> Bool {
   colors_fit(drawing, limit, [])
     and pins_are_alike(drawing, [])
-    and not has_too_many_squares(drawing)
+    and (not blank_zero or pins_no_color_to_zero(drawing, []))
+    and not has_too_many_squares(drawing, blank_zero)
 }

@@ -87,6 +87,31 @@ pub spec fn all_hold(file: [u8], drawing: Drawing, palette_limit: Int) -> Bool {
     and gives_each_pin_one_palette(file, drawing)
 }
 
+pub spec fn is_transparent(drawing: Drawing, square: Int) -> Bool {
+  every at in 0..64 { drawn(drawing, square, at) == 0 }
+}
+
+// A map entry of two zero bytes is tile 0, unflipped, through palette 0.
+pub spec fn zeros_show_nothing(file: [u8]) -> Bool {
+  every at in 0..64 {
+    file_spec.palette_color(file, 0, file_spec.tile_slot(file, 0, at)) == 0
+  }
+}
+
+// `--blank-zero` stores the transparent squares as zeros, as far as `keeps_pins` lets it.
+pub spec fn gets_zeros(drawing: Drawing, square: Size) -> Bool {
+  if drawing.pins.get(square) is some(own) { return own == 0 }
+  is_transparent(drawing, square) and every _, pin in drawing.pins { pin != 0 }
+}
+
+pub spec fn keeps_zero_blank(file: [u8], drawing: Drawing) -> Bool {
+  zeros_show_nothing(file)
+    and every at in 0..16 { file_spec.byte(file, file_spec.tiles_start(file) + at) == 0 }
+    and every square in 0..drawing.columns * drawing.rows {
+      if gets_zeros(drawing, square) { file_spec.entry(file, square) == 0 }
+    }
+}
+
 // For a frame that the square lacks this is -1, which is no color.
 pub spec fn drawn_in_frame(drawing: Drawing, frame: Int, square: Size, at: Int) -> Int {
   if frame == 0 { return drawn(drawing, square, at) }
@@ -120,5 +145,11 @@ pub spec fn shows_step(played: [u8], drawing: Drawing, step: Int) -> Bool {
 pub spec fn plays_every_step(frames: [u8], file: [u8], drawing: Drawing) -> Bool {
   frames_spec.belong_to(frames, file) and every step: Int, played: List<u8> {
     if frames_spec.is_at_step(played, file, frames, step) { shows_step(played, drawing, step) }
+  }
+}
+
+pub spec fn zeros_show_nothing_at_any_step(frames: [u8], file: [u8]) -> Bool {
+  every step: Int, played: List<u8> {
+    if frames_spec.is_at_step(played, file, frames, step) { zeros_show_nothing(played) }
   }
 }

@@ -64,6 +64,7 @@ pub const arrangement_count = 6
 // Returns the empty set if the palette lacks a color.
 fn arrangement(colors: Colors, palette: Palette) -> Arrangements {
   claim (result != 0) == is_within(colors, palette)
+  claim if colors.is_empty() { result == 1 }
   claim never panics
 
   var slots = [1, 0, 0]
@@ -77,6 +78,7 @@ fn arrangement(colors: Colors, palette: Palette) -> Arrangements {
 
 pub fn arrangements_in(palette: Palette, coloring: Coloring) -> Arrangements {
   claim (result != 0) == any colors in coloring { is_within(colors, palette) }
+  claim if is_coloring_of(coloring, []) { result == 1 }
   claim never panics
 
   var found: Arrangements = 0

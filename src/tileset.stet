@@ -44,6 +44,8 @@ spec fn Cut.shows(self, palette: Palette, drawing: Drawing, square: Int) -> Bool
 // Tiles that are flips of each other all come out as the same one, the least of the four.
 fn shareable(tile: Tile) -> Cut {
   claim every at in 0..area { result.slot(at) == tile[at] }
+  claim (result.tile == blank_tile) == (tile == blank_tile)
+  claim if tile == blank_tile { result.flip == :as_is }
 
   var least = Cut { tile, flip: :as_is }
   for flip in Flip.all {
@@ -60,7 +62,8 @@ fn cut(drawing: Drawing, plan: Plan, square: Size) -> Cut {
     and are_suited(drawing, plan.palettes, plan.choices)
   claim never panics
   claim result.shows(plan.palettes[plan.choices[square]], drawing, square)
-  claim if drawing.pins.has(square) { result.flip == :as_is }
+  claim if drawing.pins.has(square) or result.tile == blank_tile { result.flip == :as_is }
+  claim (result.tile == blank_tile) == rules.is_transparent(drawing, square)
 
   tile = tile_of(drawing.square(square), plan.palettes[plan.choices[square]])
   if drawing.pins.has(square) { Cut { tile, flip: :as_is } } else { shareable(tile) }
@@ -76,6 +79,7 @@ fn free_numbers(pins: Map<Size, TileNumber>) -> List<TileNumber> {
   }
 
   claim result.size == refusals.unpinned_numbers(pins)
+  claim if is_zero_free(pins) { result.first() == 0 }
 
   pinned = Set.of(pins.values())
   var free = List<TileNumber>()
@@ -97,9 +101,40 @@ spec fn have_different_tiles(squares: [Size], cuts: [Cut], pins: Map<Size, TileN
     and squares.all_distinct(square => cuts[square].tile)
 }
 
-spec fn need_more_tiles(cuts: [Cut], pins: Map<Size, TileNumber>, room: Int) -> Bool {
+spec fn tiles_needed(
+  squares: [Size],
+  cuts: [Cut],
+  pins: Map<Size, TileNumber>,
+  blank_zero: Bool,
+) -> Int {
+  needs_one_more = blank_zero
+    and is_zero_free(pins)
+    and every square in squares { square < cuts.size and cuts[square].tile != blank_tile }
+  if needs_one_more { squares.size + 1 } else { squares.size }
+}
+
+spec fn need_more_tiles(
+  cuts: [Cut],
+  pins: Map<Size, TileNumber>,
+  room: Int,
+  blank_zero: Bool,
+) -> Bool {
   any squares: List<Size> {
-    squares.size > room and have_different_tiles(squares, cuts, pins)
+    tiles_needed(squares, cuts, pins, blank_zero) > room
+      and have_different_tiles(squares, cuts, pins)
+  }
+}
+
+spec fn may_lose(
+  squares: [Size],
+  cuts: [Cut],
+  pins: Map<Size, TileNumber>,
+  spares_blank: Bool,
+) -> Bool {
+  squares.size > 0 and every square in squares {
+    square < cuts.size
+      and not pins.has(square)
+      and if spares_blank { cuts[square].tile != blank_tile }
   }
 }
 
@@ -111,25 +146,21 @@ fn out_of_tiles(
   room: Size,
   blank_zero: Bool,
 ) -> OutOfTiles {
-  proved require need_more_tiles(cuts, pins, room)
-  claim result.squares.size > 0
-    and every square in result.squares { square < cuts.size and not pins.has(square) }
+  proved require need_more_tiles(cuts, pins, room, blank_zero)
+    and (room > 0 or not is_zero_free(pins))
+  claim may_lose(result.squares, cuts, pins, blank_zero and room > 0)
   claim never panics
 
   var users = Map<Tile, List<Size>>()
   for square, each_cut in cuts {
     invariant every done in 0..square { pins.has(done) or users.has(cuts[done].tile) }
-    invariant every _, squares in users {
-      squares.size > 0 and every user in squares { user < cuts.size and not pins.has(user) }
+    invariant every tile, squares in users {
+      squares.size > 0 and every user in squares {
+        user < cuts.size and not pins.has(user) and cuts[user].tile == tile
+      }
     }
 
     if not pins.has(square) { users.get_or_insert(each_cut.tile, []).push(square) }
-  }
-
-  prove every squares: List<Size> {
-    if have_different_tiles(squares, cuts, pins) { squares.size <= users.size }
-  } by {
-    pigeonhole(squares, square => cuts[square].tile, users.keys())
   }
 
   var left = room
@@ -138,7 +169,21 @@ fn out_of_tiles(
     left -= 1
   }
 
+  prove every squares: List<Size> {
+    if have_different_tiles(squares, cuts, pins) {
+      tiles_needed(squares, cuts, pins, blank_zero) <= users.size + room - left
+    }
+  } by {
+    if left == room or every square in squares { cuts[square].tile != blank_tile } {
+      pigeonhole(squares, square => cuts[square].tile, users.keys())
+    } else {
+      pigeonhole(squares, square => cuts[square].tile, users.keys() + [blank_tile])
+    }
+  }
+
+  prove every _, squares in users { may_lose(squares, cuts, pins, blank_zero and room > 0) }
   by_use = users.values().sorted_by(squares => -squares.size)
+  prove every squares in by_use { may_lose(squares, cuts, pins, blank_zero and room > 0) }
   prove by_use[left].size > 0
   OutOfTiles { squares: by_use[left..].flatten().sorted() }
 }
@@ -163,10 +208,16 @@ fn number_tiles(cuts: [Cut], pins: Map<Size, TileNumber>, blank_zero: Bool) -> L
     are_numbered(cuts, pins, result) and result.size == cuts.size
   }
 
+  claim if succeeds and blank_zero and is_zero_free(pins) {
+    every square, number in result {
+      if not pins.has(square) { (number == 0) == (cuts[square].tile == blank_tile) }
+    }
+  }
+
+  spec room = refusals.unpinned_numbers(pins)
   claim if fails OutOfTiles(lost) {
-    need_more_tiles(cuts, pins, refusals.unpinned_numbers(pins))
-      and lost.squares.size > 0
-      and every square in lost.squares { square < cuts.size and not pins.has(square) }
+    need_more_tiles(cuts, pins, room, blank_zero)
+      and may_lose(lost.squares, cuts, pins, blank_zero and room > 0)
   }
 
   claim never panics
@@ -178,7 +229,12 @@ fn number_tiles(cuts: [Cut], pins: Map<Size, TileNumber>, blank_zero: Bool) -> L
   for square, each_cut in cuts {
     invariant numbers.size == square and shared.size <= free.size
     invariant every at in 0..shared.size { shared.value_at(at) == free[at] }
-    invariant firsts.size == shared.size and have_different_tiles(firsts, cuts, pins)
+    invariant tiles_needed(firsts, cuts, pins, blank_zero) == shared.size
+      and have_different_tiles(firsts, cuts, pins)
+    invariant if blank_zero and is_zero_free(pins) {
+      shared.get(blank_tile) == 0 and every first in firsts { cuts[first].tile != blank_tile }
+    }
+
     invariant every first in firsts { shared.has(cuts[first].tile) }
     invariant every done, number in numbers {
       if pins.has(done) { number == pins[done] } else { shared.get(cuts[done].tile) == number }
@@ -191,6 +247,7 @@ fn number_tiles(cuts: [Cut], pins: Map<Size, TileNumber>, blank_zero: Bool) -> L
     } else {
       spec firsts = firsts + [square]
       prove have_different_tiles(firsts, cuts, pins)
+      prove tiles_needed(firsts, cuts, pins, blank_zero) == shared.size + 1
       number = free.get(shared.size) else fail out_of_tiles(cuts, pins, free.size, blank_zero)
       shared[each_cut.tile] = number
       numbers.push(number)
@@ -226,6 +283,32 @@ pub spec fn treats_alike(drawing: Drawing, choices: [PaletteNumber]) -> Bool {
   }
 }
 
+pub proof fn needs_no_color(drawing: Drawing, square: Size) {
+  require square < drawing.square_count()
+  claim drawing.colors_of(square).is_empty() == refusals.is_colorless(drawing, square)
+
+  if drawing.colors_of(square).first() is some(color) {
+    prove drawing.colors_of(square).has(color)
+  } else {
+    prove every at in 0..area { drawing.square(square)[at] == 0 } by {
+      prove not drawing.colors_of(square).has(drawing.square(square)[at])
+    }
+
+    prove every frame in rules.added_frames(drawing, square) {
+      every color in frame { color == 0 }
+    } by {
+      prove not drawing.colors_of(square).has(color)
+    }
+  }
+}
+
+// A square that needs no color has palette 0.
+pub spec fn gives_colorless_zero(drawing: Drawing, choices: [PaletteNumber]) -> Bool {
+  choices.size == drawing.square_count() and every square, choice in choices {
+    if drawing.colors_of(square).is_empty() { choice == 0 }
+  }
+}
+
 // This is what the rules ask of a background before it's written as bytes.
 pub spec fn is_faithful(background: Background, drawing: Drawing) -> Bool {
   background.is_complete()
@@ -246,20 +329,33 @@ pub spec fn is_faithful(background: Background, drawing: Drawing) -> Bool {
     }
 }
 
+// This is what `--blank-zero` asks of it too. If there's no tile 0, a blank one fills the gap.
+pub spec fn keeps_zero_blank(background: Background, drawing: Drawing) -> Bool {
+  (background.tiles.get(0) else blank_tile) == blank_tile
+    and refusals.pins_no_color_to_zero(drawing, [])
+    and every square, placement in background.map {
+      if rules.gets_zeros(drawing, square) {
+        placement == Placement { tile: 0, flip: :as_is, palette: 0 }
+      }
+    }
+}
+
 pub fn assemble(drawing: Drawing, plan: Plan, blank_zero: Bool = false) -> Background {
   proved require pins_agree(drawing, plan) and are_suited(drawing, plan.palettes, plan.choices)
-  proved require treats_alike(drawing, plan.choices)
+  proved require treats_alike(drawing, plan.choices) and gives_colorless_zero(drawing, plan.choices)
+  proved require if blank_zero { refusals.pins_no_color_to_zero(drawing, []) }
   proved require plan.palettes.size <= max_palettes
   proved require every palette in plan.palettes { handheld.has_no_repeats(palette) }
   claim if succeeds {
     is_faithful(result, drawing) and result.palettes == plan.palettes
   }
 
+  claim if succeeds and blank_zero { keeps_zero_blank(result, drawing) }
   claim if fails OutOfTiles(lost) {
-    refusals.has_too_many_squares(drawing)
+    refusals.has_too_many_squares(drawing, blank_zero)
       and lost.squares.size > 0
       and every square in lost.squares {
-        square < drawing.square_count() and not drawing.pins.has(square)
+        square < drawing.square_count() and refusals.may_lack_a_tile(drawing, square, blank_zero)
       }
   }
 
@@ -279,6 +375,8 @@ pub fn assemble(drawing: Drawing, plan: Plan, blank_zero: Bool = false) -> Backg
   prove every squares: List<Size> {
     if have_different_tiles(squares, cuts, drawing.pins) {
       refusals.are_all_different(squares, drawing)
+        and refusals.numbers_needed(squares, drawing, blank_zero)
+          == tiles_needed(squares, cuts, drawing.pins, blank_zero)
     }
   }
 
@@ -287,6 +385,12 @@ pub fn assemble(drawing: Drawing, plan: Plan, blank_zero: Bool = false) -> Backg
     every second in 0..numbers.size {
       if numbers[second] == number { cuts[first].tile == cuts[second].tile }
     }
+  }
+
+  prove every square, choice in plan.choices {
+    if blank_zero and rules.gets_zeros(drawing, square) { choice == 0 }
+  } by {
+    needs_no_color(drawing, square)
   }
 
   var tiles = Map<TileNumber, Tile>(), map = List<Placement>()

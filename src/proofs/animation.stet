@@ -126,6 +126,50 @@ proof fn plays_as_drawn(frames: [u8], file: [u8], drawing: Drawing) {
   }
 }
 
+proof fn zero_is_blank_at(played: [u8], file: [u8], frames: [u8], drawing: Drawing, step: Int) {
+  require rules.all_hold(file, drawing, 8) and has_drawn_records(frames, file, drawing)
+  require rules.keeps_zero_blank(file, drawing) and refusals.pins_no_color_to_zero(drawing, [])
+  require frames_spec.is_at_step(played, file, frames, step) and has_same_layout(played, file)
+  claim rules.zeros_show_nothing(played)
+
+  // Either a square is pinned to tile 0, and shows it as drawn, or no record overwrites that tile.
+  if drawing.pins.keys().first_where(each => drawing.pins.get(each) == 0) is some(square) {
+    prove file_spec.entry(played, square) == 0
+    prove every at in 0..area { file_spec.tile_slot(played, 0, at) == 0 } by {
+      shows_pixel(played, file, frames, drawing, step, square, at)
+      prove rules.drawn_at_step(drawing, step, square, at) == 0
+      prove file_spec.source(0, at) == at
+    }
+  } else {
+    prove every record in 0..frames_spec.record_count(frames) {
+      frames_spec.tile_number(frames, record) != 0
+    }
+
+    prove every at in 0..16 {
+      file_spec.byte(played, file_spec.tiles_start(file) + at) == 0
+    }
+
+    prove every at in 0..area { file_spec.tile_slot(played, 0, at) == 0 }
+  }
+}
+
+proof fn zero_stays_blank(frames: [u8], file: [u8], drawing: Drawing) {
+  require rules.all_hold(file, drawing, 8) and frames_spec.belong_to(frames, file)
+  require has_drawn_records(frames, file, drawing)
+  claim if rules.keeps_zero_blank(file, drawing) and refusals.pins_no_color_to_zero(drawing, []) {
+    rules.zeros_show_nothing_at_any_step(frames, file)
+  }
+
+  if rules.keeps_zero_blank(file, drawing) and refusals.pins_no_color_to_zero(drawing, []) {
+    prove every step: Int, played: List<u8> {
+      if frames_spec.is_at_step(played, file, frames, step) { rules.zeros_show_nothing(played) }
+    } by {
+      only_tiles_change(played, file, frames, step)
+      zero_is_blank_at(played, file, frames, drawing, step)
+    }
+  }
+}
+
 // The bytes from `start` are this animation's record.
 spec fn is_stored_at(animation: Animation, frames: [u8], start: Int) -> Bool {
   0 <= start
