@@ -136,6 +136,8 @@ fn encode(animations: [Animation], checksum: u32) -> List<u8> {
     invariant starts.size == at + 1
       and starts[at] == frames.size
       and are_starts(starts, animations, frames)
+
+    // Adding records leaves the header alone.
     invariant header_size <= frames.size <= header_size + at * 4096
       and frames[..header_size] == header
 
@@ -146,6 +148,7 @@ fn encode(animations: [Animation], checksum: u32) -> List<u8> {
       stays_stored(animations[done], [], before, record, starts[done])
     }
 
+    // The new record is stored where the earlier ones end.
     proof stays_stored(animation, before, record, [], 0)
     spec starts = starts + [frames.size]
   }

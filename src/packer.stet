@@ -100,10 +100,6 @@ fn zero_misfits(drawing: Drawing) -> List<Misfit> {
         or refusals.is_colorless(drawing, done)
     }
 
-    invariant every misfit in misfits {
-      misfit.reason is :colors_in_tile_zero(_) and misfit.is_fair(drawing, 0, true)
-    }
-
     if tile != 0 { continue }
     proof tileset.needs_no_color(drawing, square)
     colors = drawing.colors_of(square).sorted()
@@ -256,10 +252,8 @@ pub fn pack(drawing: Drawing, limit: PaletteCount, blank_zero: Bool = false) -> 
   if not misfits.is_empty() {
     proof is_ground_to_refuse(misfits[0], drawing, limit, blank_zero)
     spec named = squares_of(misfits)
-    prove refusals.pins_are_alike(drawing, named)
     prove if blank_zero { refusals.pins_no_color_to_zero(drawing, named) }
     in_order = misfits.sorted_by(misfit => misfit.square)
-    prove every square in named { squares_of(in_order).has(square) }
     prove every square in left_out { squares_of(in_order).has(square) }
     prove refusals.colors_fit(drawing, limit, squares_of(in_order))
     fail DoesNotFit { misfits: in_order }

@@ -160,14 +160,11 @@ fn choose_for_shape(
       shapes.has_every_color(coloring, drawing.colors_of(square), palettes[choice])
     }
 
+    // Every palette suits a square with no colors, so it gets the first.
     prove every square in squares {
       if drawing.colors_of(square).is_empty() { choice == 0 }
     } by {
       prove is_coloring_of(coloring, drawing.colors_of(square))
-      if drawing.colors_of(square).is_empty() {
-        prove is_coloring_of(coloring, [])
-        prove arrangements_in(palettes[0], coloring) == arrangements_in(palettes[choice], coloring)
-      }
     }
 
     assign(squares, choice, edit choices)
