@@ -30,6 +30,20 @@ out/tilepack.foreign beside the program.
     old         7         3    172  matches the drawing
     new         5         3    140  matches the drawing
 
+`--blank-zero` keeps tile 0 wholly transparent, so that a game can clear its map by writing zeros over
+it. Wholly transparent squares are stored as two zero bytes, and the other tiles are numbered from 1.
+Tile 0 is there even if no square shows it, and is one of the 1,024. So the option may cost a tile,
+and a full drawing may not fit with it. `compare` takes it too, for the new packer alone.
+
+Pins still keep their numbers to themselves. So a transparent square that's pinned to another tile
+isn't stored as zeros, and if tile 0 is pinned, nor are the unpinned ones. A square that's pinned to
+tile 0 has to be wholly transparent, in all of its frames:
+
+    $ out/tilepack pack examples/pond.txt -o pond.bg --blank-zero
+    examples/pond.txt:24: square 2,2 has colors (6 7), so it can't be pinned to tile 0 with --blank-zero
+    examples/pond.txt:24: square 3,2 has colors (6 7), so it can't be pinned to tile 0 with --blank-zero
+    examples/pond.txt: 2 squares don't fit
+
 If a drawing has frames, `pack` needs `--frames` to name a second file for them. A tile's frames share
 its palette, so together they can have 3 colors. `compare` gives the old packer no frames, and only
 checks the backgrounds.
@@ -81,11 +95,15 @@ for that drawing, when its bytes are read as FORMAT.md says:
 - Slot 0 of every palette is transparent, and a pixel uses that slot exactly when it's transparent.
 - A pinned square has its number and isn't flipped, and only squares with that pin have the number.
   They all use one palette.
+- With `--blank-zero`, tile 0 is 16 zero bytes, and a map entry of two zero bytes shows nothing but
+  transparency. That's the entry of each square that's pinned to tile 0, or if there are none, of each
+  wholly transparent square that isn't pinned.
 
 **The frames** (src/rules.stet and src/frames_spec.stet). The frames file that `pack` saves with it is
 laid out as FORMAT.md says, has that background's checksum, and names only tiles that it has. At every
 step, once those tiles are overwritten, each animated square shows the frame that was drawn for that
-step, and every other square is as it was drawn. Just the transparent pixels use slot 0.
+step, and every other square is as it was drawn. Just the transparent pixels use slot 0. With
+`--blank-zero`, an entry of two zero bytes still shows nothing, at every step.
 
 `pack` only succeeds once it has saved the background at `--out`, and the frames at `--frames` if the
 drawing has any or that option is given. The program saves nothing else. It only prints to standard
@@ -94,15 +112,19 @@ output if both files go somewhere else.
 **Fitting** (src/refusals.stet). A drawing is packed if all of these are true:
 - Some choice of palettes, no more than you allowed, holds each square's colors along with its
   frames'.
-- The squares of each pin are alike.
+- The squares of each pin are alike. With `--blank-zero`, those that are pinned to tile 0 have no
+  color, and nor do their frames.
 - It has no more different unpinned squares than the pins leave numbers for. Here a flipped or
-  recolored square counts as different, so larger drawings often fit too, but that's only tested.
+  recolored square counts as different, so larger drawings often fit too, but that's only tested. With
+  `--blank-zero`, a wholly transparent one is counted even if there's none, unless tile 0 is pinned.
 
 If it doesn't fit, nothing is saved, and at least one square is blamed. Apart from the blamed
-squares, the colors fit and the pins are alike. A square is only blamed for too many colors if no
-palette could hold them with its frames', for want of a palette if no choice of them fits the whole
-drawing, and for its pin if it differs from the square that it's said to. It's only blamed for want
-of a tile if it isn't pinned, and the third condition above fails.
+squares, the first two conditions hold. A square is only blamed for too many colors if no palette
+could hold them with its frames', and for want of a palette if no choice of them fits the whole
+drawing. It's only blamed for its pin if it differs from the square that it's said to, or pins a color
+to tile 0 with `--blank-zero`. It's only blamed for want of a tile if it isn't pinned, and the third
+condition fails. With `--blank-zero`, a wholly transparent square is never blamed for want of a tile,
+unless all 1,024 numbers are pinned.
 
 **Comparing.** A packer's row only says "matches the drawing" if the old unpacker, given that
 packer's file, returned the drawing's size and pixels. `compare` only succeeds if that's true of the
@@ -124,14 +146,16 @@ Before it saves, `pack` checks that the old unpacker shows the drawing's pixels 
 It's proved that nothing is saved unless that check has passed. The frames aren't part of it.
 
 ## What's only tested
-- That whatever the old packer fits still fits, in no more tiles. That's tried on generated drawings
-  with any colors and pins, and on some that leave the old packer none of its 1,024 tiles to spare.
-  It's proved that by the search's own count of tiles, its palettes are no worse than the ones that
-  it takes to be the old packer's. That those are the old packer's, and that the count is the
-  file's, aren't proved.
-- That a drawing without frames packs to the bytes that it did before there were any, and that frames
-  which add no color to their squares leave those bytes alone. If they do add one, the old packer may
-  fit a drawing that this one refuses, or fit it in fewer tiles.
+- That without `--blank-zero`, whatever the old packer fits still fits, in no more tiles. That's tried
+  on generated drawings with any colors and pins, and on some that leave the old packer none of its
+  1,024 tiles to spare. It's proved that by the search's own count of tiles, its palettes are no
+  worse than the ones that it takes to be the old packer's. That those are the old packer's, and that
+  the count is the file's, aren't proved.
+- That `--blank-zero` only renumbers the tiles, and costs at most one, and that `compare` gives it to
+  the new packer.
+- That without that option, a drawing with no frames packs to the bytes that it did before there were
+  any, and that frames which add no color to their squares leave those bytes alone. If they do add
+  one, the old packer may fit a drawing that this one refuses, or fit it in fewer tiles.
 - That squares share a tile after a flip or a change of colors. With the palettes that it chooses, it
   takes the fewest tiles possible, which is tested against trying every choice. It's also tested to
   take one tile for each shape, on drawings whose shapes of two or three colors were painted through
