@@ -96,8 +96,8 @@ for that drawing, when its bytes are read as FORMAT.md says:
 - A pinned square has its number and isn't flipped, and only squares with that pin have the number.
   They all use one palette.
 - With `--blank-zero`, tile 0 is 16 zero bytes, and a map entry of two zero bytes shows nothing but
-  transparency. That's the entry of each square that's pinned to tile 0, or if there are none, of each
-  wholly transparent square that isn't pinned.
+  transparency. Every wholly transparent square that isn't pinned is stored as those two bytes. But if
+  tile 0 is pinned, only the squares with that pin are.
 
 **The frames** (src/rules.stet and src/frames_spec.stet). The frames file that `pack` saves with it is
 laid out as FORMAT.md says, has that background's checksum, and names only tiles that it has. At every
@@ -107,32 +107,39 @@ step, and every other square is as it was drawn. Just the transparent pixels use
 
 `pack` only succeeds once it has saved the background at `--out`, and the frames at `--frames` if the
 drawing has any or that option is given. The program saves nothing else. It only prints to standard
-output if both files go somewhere else.
+output if both files go somewhere else. Nothing keeps its messages out of a file that you send to
+standard error.
 
-**Fitting** (src/refusals.stet). A drawing is packed if all of these are true:
-- Some choice of palettes, no more than you allowed, holds each square's colors along with its
-  frames'.
-- The squares of each pin are alike. With `--blank-zero`, those that are pinned to tile 0 have no
-  color, and nor do their frames.
-- It has no more different unpinned squares than the pins leave numbers for. Here a flipped or
-  recolored square counts as different, so larger drawings often fit too, but that's only tested. With
-  `--blank-zero`, a wholly transparent one is counted even if there's none, unless tile 0 is pinned.
+**Fitting** (src/refusals.stet). `pack` never says that a drawing doesn't fit if all of these are true:
+- **Colors:** Some choice of palettes, no more than you allowed, holds each square's colors along with
+  its frames'.
+- **Pins:** The squares of each pin are alike. With `--blank-zero`, those that are pinned to tile 0
+  have no color, and nor do their frames.
+- **Tiles:** Each different unpinned square could have a tile of its own, among the numbers that
+  aren't pinned. With `--blank-zero`, tile 0 is only for a wholly transparent one.
 
-If it doesn't fit, nothing is saved, and at least one square is blamed. Apart from the blamed
-squares, the first two conditions hold. A square is only blamed for too many colors if no palette
-could hold them with its frames', and for want of a palette if no choice of them fits the whole
-drawing. It's only blamed for its pin if it differs from the square that it's said to, or pins a color
-to tile 0 with `--blank-zero`. It's only blamed for want of a tile if it isn't pinned, and the third
-condition fails. With `--blank-zero`, a wholly transparent square is never blamed for want of a tile,
-unless all 1,024 numbers are pinned.
+A flipped or recolored square counts as different there. So it isn't proved that any tile is saved by
+flipping or recoloring, and a drawing that needs those savings may be refused although it could fit.
+
+If a drawing doesn't fit, nothing is saved, and at least one square is blamed. The squares that aren't
+blamed meet the conditions on colors and pins. A square is only blamed:
+- for too many colors, if no palette could hold them with its frames'.
+- for want of a palette, if no choice of palettes fits the whole drawing.
+- for its pin, if it differs from another square with that pin, or pins a color to tile 0 with
+  `--blank-zero`.
+- for want of a tile, if it isn't pinned and the condition on tiles fails. With `--blank-zero`, a
+  wholly transparent square is never blamed for that, unless all 1,024 numbers are pinned.
+
+Printing the list of those squares is only tested.
 
 **Comparing.** A packer's row only says "matches the drawing" if the old unpacker, given that
 packer's file, returned the drawing's size and pixels. `compare` only succeeds if that's true of the
 new packer's file, and of the old one's if it made one. This is about pixels, and not pins or frames.
 
 **Showing.** Frames are refused exactly when they aren't laid out as FORMAT.md says, have another
-background's checksum or name a missing tile. `show` only prints the old unpacker's picture of the
-background, with any frames for that step in place. Turning that picture into text is only tested.
+background's checksum or name a missing tile. Their pixels aren't checked, not even that frame 0 is
+the background's tile, so damage to those goes unnoticed. `show` only prints the old unpacker's picture
+of the background, with any frames for that step in place. Turning that into text is only tested.
 
 **Panics.** Parsing the text, packing, making both files' bytes, and wording the summary and the list
 of misfits never panic, and packing always ends. That doesn't cover running out of memory, or of
@@ -160,8 +167,9 @@ It's proved that nothing is saved unless that check has passed. The frames aren'
   takes the fewest tiles possible, which is tested against trying every choice. It's also tested to
   take one tile for each shape, on drawings whose shapes of two or three colors were painted through
   palettes that share no color. But it finds the palettes by a local search, so for other drawings
-  different ones may take fewer tiles, and could even fit one that it refuses for want of tiles.
-- That allowing more palettes never costs a tile, and that more are only used if they save one.
+  different ones may take far fewer tiles, even half, and fit one that it refuses for want of tiles.
+- That allowing more palettes never costs a tile, and that more are only used if they save one. Below
+  a high pin, though, a saved tile may just become a blank one, and leave the total as it was.
 - Which squares lose when palettes or tiles run out, and that enough are blamed when tiles do. Once a
   drawing's colors don't fit, even for one square with four of them, the proofs would let any other
   square be blamed for want of a palette.
