@@ -75,3 +75,50 @@ All but the last of these are gaps that README.md or NOTES.md names.
 - Both files cut short and changed at every byte, and `show` on 2,048 by 2,048 squares (6 s).
 - Links, pipes, appending, a full disk, outputs that name the drawing or each other, and piping `pack`
   into `show` into `pack`.
+
+## 2027-01-07, a second review, of 58f953a
+No new bug was found. The code is that of dc3c86b, so the three above are still open. This review
+looked where that one didn't: which squares are blamed, speed, the old packer, and runs that overlap.
+
+### For the owner to decide
+- **One stray square can have many others blamed, and not be named itself.** This prints a drawing of
+  600 shapes that are each drawn in colors 1 and 2 both ways round, and six squares of other colors:
+
+      squares = [[a, b] + [b * (shape >> i & 1) for i in range(10)] + [0] * 52
+                 for shape in range(600) for a, b in [(1, 2), (2, 1)]]
+      squares += [[c, c + 1, c + 2] * 21 + [c] for c in range(4, 22, 3)]
+      for y in range(8):
+          print(*[color for square in squares for color in square[y * 8:y * 8 + 8]])
+
+  It packs in 601 tiles. With 25 for 22, there's one more square, which takes the palette that saved
+  600 tiles. `pack` then says of 177 of the old squares "needs a tile", and says nothing of the new
+  one, or of palettes. That keeps NOTES.md's rule on least used tiles, but one square would mend it.
+- **More squares may be named for want of a palette than need be.** Each set of colors is counted
+  apart from its subsets, as NOTES.md has it. With `-p 1`, two squares of (4 5 6) win over one square
+  each of (1), (2), (3), (1 2), (1 3), (2 3) and (1 2 3), so seven are named where two would do.
+- **A square that lacks a palette is said to have colors that only its frames have.** A transparent
+  one with a frame in color 9 gets "has colors (9) that no palette has room for". The two other
+  messages about colors say "with its frames".
+- **Two runs at once can both succeed, and leave files that don't match.** With two drawings and the
+  same `--out` and `--frames`, 137 of 300 tries left one's background and the other's frames. `show`
+  refused each of those, but a game that skips the checksum would play the wrong frames.
+
+### What was tried
+- 3,000 random drawings with frames, scattered strips and `--palettes` from 1 to 6, against a search
+  of every grouping of colors. The squares named, their colors and their line numbers all agreed.
+- 300 drawings near 1,024 tiles. Each of the 125 that were refused fitted at the next try, once the
+  named squares were replaced by copies of one that wasn't named.
+- 12,000 drawings of up to eight squares, some symmetric, each took one tile for each shape. Doubling
+  1,000 larger ones, turning them round or renumbering their colors never changed the count of tiles.
+- The old packer and unpacker, built apart with memory checks, on 2,000 drawings with pins and limits.
+  `compare` agreed with them, `show` read their files, and the new packer never took more tiles.
+- "As quickly": without `--blank-zero`, the build from before it was at most 5% faster, on four
+  drawings of 1,024 to 589,824 squares.
+- 1,500 tangled sets of colors, and each of some inks on each of some grounds, took under 0.1 s each.
+  The slow refusal above reached 45 s, with 65,536 squares of 12,000 shapes. No drawing of up to
+  65,536 squares that fitted took over 2 s.
+- `show` on 8,192 by 4,096 squares (65 s, 6 GB), and drawings one square too wide or too high.
+- Killing `pack` at random, 252 times. `show` then gave the old or new drawing, or refused the frames.
+- Running it through a link, with no environment, with closed streams and without its .foreign folder.
+  Names that are long or not UTF-8, `-`, `..` after a link, and two backgrounds in one redirection.
+  A named pipe or `>(…)` as `--out`, and a socket as the drawing, are refused with exit 2.
