@@ -536,3 +536,42 @@ test "what doesn't fit with --blank-zero is named, and the files are left alone"
     expect read_file("art.bg") == "earlier" and read_file("art.fr") == "earlier"
   })
 }
+
+fn box(outline: u8, fill: u8) -> Pixels {
+  handheld.pixels_by(at => if at % 8 is 0 | 7 or at / 8 is 0 | 7 { outline } else { fill })
+}
+
+fn wedge(outline: u8, fill: u8) -> Pixels {
+  handheld.pixels_by(at => {
+    (x, y) = (at % 8, at / 8)
+    if x > y { 0 } else if x == 0 or x == y or y == 7 { outline } else { fill }
+  })
+}
+
+test "two outlined shapes take two tiles, with a palette for each fill color" with scenarios {
+  with_tool(() => {
+    var fills = List.filled_by(8, at => u8(3 + at))
+    var squares = fills.map(fill => box(1, fill)) + fills.map(fill => wedge(2, fill))
+    write_file("art", Art { columns: 8, squares, pins: [] }.text())
+    expect run_command("compare art") == CommandResult {
+      stdout: """
+        packer  tiles  palettes  bytes  result
+        old         4         8    140  matches the drawing
+        new         2         8    108  matches the drawing
+
+        """,
+    }
+
+    fills = [5, 90, 33, 12, 250, 61]
+    squares = fills.map(fill => box(200, fill)) + fills.reversed().map(fill => wedge(17, fill))
+    write_file("art", Art { columns: 4, squares, pins: [] }.text())
+    expect run_command("compare art -p 6") == CommandResult {
+      stdout: """
+        packer  tiles  palettes  bytes  result
+        old         4         6    124  matches the drawing
+        new         2         6     92  matches the drawing
+
+        """,
+    }
+  })
+}

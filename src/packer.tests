@@ -65,6 +65,15 @@ test "1,024 shapes fit when two pairs of palettes share a few of them" {
   expect counts(squares) == (1024, 8)
 }
 
+test "513 shapes in two outline colors fit, when each is drawn in eight fill colors" {
+  squares = List.filled_by(513 * 8, at => {
+    shape = at / 8
+    painted_shape(shape, [u8(1 + shape % 2), u8(3 + at % 8)])
+  })
+
+  expect counts(squares) == (513, 8)
+}
+
 test "a spare palette is spent on saving a tile, and on nothing else" {
   swapped = [marks([1, 2, 2]), mirrored(marks([2, 1, 1]))]
   expect counts(swapped) == (1, 2)
