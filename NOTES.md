@@ -1,13 +1,7 @@
 # Notes
 
 ## Open questions about the spec
-- **What should `--blank-zero` do if tile 0 is pinned?** The ticket doesn't mention pins, and rule 4
-  outranks it. If that square or one of its frames has a color, rules 4 and 10 can't both be kept, so
-  the drawing doesn't fit (exit 1), and those squares are named. If they're wholly transparent it packs
-  as it does without the option: the pin has tile 0 to itself, so unpinned transparent squares share
-  another tile, and aren't stored as zeros.
-- **Should a transparent square that's pinned to another tile be stored as zeros?** We took it that it
-  shouldn't. It keeps its number, by rule 4, so that its animation still reaches it.
+None.
 
 ## Rules that must always hold
 1. What the old unpacker shows is what I drew, in every pixel. At every step of an animation, that's
