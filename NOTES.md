@@ -15,14 +15,18 @@ None.
 6. If my drawing doesn't fit, I'm told which squares to mend, and my last files are left alone.
 7. My drawing is only refused for its colors if no palettes could hold them along with its frames'.
 8. `compare` only says that a file matches my drawing if the old unpacker shows that it does.
-9. Without `--blank-zero`, every drawing gives the same files and messages as before there was that
-   option, as quickly. One without frames packs to the same bytes as before there were frames.
+9. No drawing takes more tiles than in an earlier version, and its files only change if that saves a
+   tile or a palette. Ordinary drawings pack about as quickly, and messages only change where I ask.
 10. In a background packed with `--blank-zero`, a map entry of two zero bytes shows nothing but
     transparency, at every step of an animation.
 
 ## Other rules
-- A quick search for palettes will do. So now and then a nearly full drawing is refused for want of
-  tiles although other palettes would fit it, above all if its palettes share colors.
+- If each square has at most one color apart from two shared ones, and `--palettes` allows a palette
+  for each of those others, the drawing takes no more tiles than with those palettes, the shared colors
+  first in each. That holds whatever the colors' numbers or the squares' order, and if only one color
+  is shared, or none.
+- For any other drawing, a quick search for palettes will do. Other palettes may take far fewer tiles,
+  even half, so a drawing that's far from full with those may be refused for want of tiles.
 - Recoloring swaps colors one for one. Transparency is never swapped with a color, and no palette has
   a color twice.
 - Saving a tile comes before saving a palette, so a spare palette may repeat another's colors in a

@@ -82,6 +82,15 @@ A drawing is a text file, such as [examples/pond.txt](examples/pond.txt) or
   at most 255 frames, counting that. Strips may stand anywhere, even before their pins.
 - `#` begins a comment, and blank lines are ignored.
 
+## Tiles and palettes
+Suppose that, apart from two shared colors, each square has at most one color, counting its frames',
+and that `--palettes` allows a palette for each of those others. Then the drawing takes no more tiles
+than with those palettes, the shared colors first in each, such as `. 1 2 3` to `. 1 2 10`. That holds
+whatever the colors' numbers or the squares' order, and if only one color is shared, or none.
+
+Beyond that, `pack` finds its palettes by a local search. So for other drawings, different palettes may
+take far fewer tiles, even half, and fit one that it refuses for want of tiles.
+
 ## What's proved
 **Reading** (src/text_spec.stet). The text is rejected exactly when it has a mistake. Otherwise the
 drawing has just the pixels, pins and frames that were written, every pin is on one of its squares,
@@ -166,8 +175,8 @@ It's proved that nothing is saved unless that check has passed. The frames aren'
 - That squares share a tile after a flip or a change of colors. With the palettes that it chooses, it
   takes the fewest tiles possible, which is tested against trying every choice. It's also tested to
   take one tile for each shape, on drawings whose shapes of two or three colors were painted through
-  palettes that share no color. But it finds the palettes by a local search, so for other drawings
-  different ones may take far fewer tiles, even half, and fit one that it refuses for want of tiles.
+  palettes that share no color.
+- The rule on shared colors, under [Tiles and palettes](#tiles-and-palettes).
 - That allowing more palettes never costs a tile, and that more are only used if they save one. Below
   a high pin, though, a saved tile may just become a blank one, and leave the total as it was.
 - Which squares lose when palettes or tiles run out, and that enough are blamed when tiles do. Once a

@@ -1,6 +1,6 @@
 // Arranges the palettes so that as many squares as it can find share tiles. For as long as it
-// helps, it changes one palette, or moves the slots of several together. So its answer is good, but
-// not always the best.
+// helps, it changes one palette, or moves the slots of several together. It also tries palettes
+// that all begin with the same colors. So its answer is good, but not always the best.
 
 import ./color_groups { Colors, has_group, has_palette, holds, is_within, serve, union }
 import ./handheld { Palette, PaletteCount, has_no_repeats, max_palettes, palette_of, transparent }
@@ -291,6 +291,42 @@ fn Demand.search_within(self, groups: [Colors], limit: PaletteCount) -> List<Pal
   if @cost(other) < @cost(own) { other } else { own }
 }
 
+// Every way to pick at most two of these.
+fn up_to_two_of(colors: [u8]) -> List<List<u8>> {
+  claim every picked in result { picked.size <= 2 }
+  claim never panics
+
+  var picks: List<List<u8>> = [[]]
+  for at, color in colors {
+    picks.push([color])
+    for earlier in colors[..at] { picks.push([earlier, color]) }
+  }
+
+  picks
+}
+
+// Each answer puts up to two shared colors first in every palette, and has a palette for each other
+// color. The search can miss these, when they only save a tile once every palette has changed.
+fn Demand.around_shared_colors(self, limit: PaletteCount) -> List<List<Palette>> {
+  proved require @is_consistent()
+  claim every palettes in result { @is_met_by(palettes) and palettes.size <= limit }
+  claim never panics
+
+  colors = handheld.colors_in(@needs.flatten())
+  var answers = List<List<Palette>>()
+  for shared in up_to_two_of(colors) {
+    // A color that's shared would be in its group twice, so it gets none.
+    groups = colors.filter_map(color => Colors.of(shared + [color]))
+    if groups.size <= limit and @needs.all(need => groups.any(group => holds(group, need))) {
+      var palettes = palettes_for(groups, limit)
+      @trim(edit palettes)
+      answers.push(palettes)
+    }
+  }
+
+  answers
+}
+
 // Spare palettes can lead the search astray, so it's run with each lower limit too.
 pub fn arrange(demand: Demand, groups: [Colors], limit: PaletteCount) -> List<Palette> {
   proved require demand.is_consistent() and groups.size <= limit
@@ -305,6 +341,10 @@ pub fn arrange(demand: Demand, groups: [Colors], limit: PaletteCount) -> List<Pa
   var best = demand.search_within(groups, limit)
   for lower in max(groups.size, 1)..limit {
     other = demand.search_within(groups, lower)
+    if demand.cost(other) < demand.cost(best) { best = other }
+  }
+
+  for other in demand.around_shared_colors(limit) {
     if demand.cost(other) < demand.cost(best) { best = other }
   }
 
