@@ -1,7 +1,8 @@
 // These tests run the real main on a simulated machine, with the real C code.
 import crc
 import server/scenarios {
-  CommandResult, check_all_or_nothing, read_file, read_file_bytes, run_command, write_file,
+  CommandResult, check_all_or_nothing, read_file, read_file_bytes, run_command, set_disk_fault,
+  write_file,
 }
 import ./handheld { Pixels }
 import ./legacy { Legacy }
@@ -420,12 +421,41 @@ test "show prints nothing if the frames can't be played" with scenarios {
   })
 }
 
-test "if only the frames could be saved, their checksum shows it" with scenarios {
+test "nothing is written if --out is a folder, or is in a missing one" with scenarios {
+  with_tool(() => {
+    write_file("torch", torches)
+    write_file("folder/other", "")
+    expect run_command("pack torch -o a.bg --frames a.fr").exit_code == 0
+
+    repainted = handheld.pixels_by(at => 9 * flame[at])
+    write_file("new", text_of([repainted], [(0, 0)]) + strip_of([(0, mirrored(repainted))]))
+    cases: List<(Text, Text)> = [
+      ("nofolder/a.bg", "no such file or folder"),
+      ("folder/lost/a.bg", "no such file or folder"),
+      ("nofolder/", "the path or the operation is invalid"),
+      ("torch/a.bg", "it isn't a folder"),
+      ("folder", "it's a folder"),
+      ("folder/", "the path or the operation is invalid"),
+      (".", "the path or the operation is invalid"),
+    ]
+
+    for (out, problem) in cases {
+      expect run_command("pack new -o {out} --frames a.fr") == refused("{out}: {problem}")
+      expect run_command("show a.bg --frames a.fr --step 1") == shown([flare, flame])
+    }
+  })
+}
+
+test "if only the frames could be saved, pack says so and their checksum shows it" with scenarios {
   with_tool(() => {
     expect run_command("pack art -o a.bg --frames a.fr").exit_code == 0
     write_file("art", torches)
-    expect run_command("pack art -o lost/a.bg --frames a.fr")
-      == refused("lost/a.bg: no such file or folder")
+
+    // A save syncs twice, so the frames' is the last to succeed.
+    set_disk_fault(:error_after(2))
+    expect run_command("pack art -o a.bg --frames a.fr")
+      == refused("a.bg: the system reported an error\na.fr: the frames file was replaced")
+    set_disk_fault(:ok)
     expect run_command("show a.bg --frames a.fr")
       == refused("a.fr: these frames are for another background")
   })
