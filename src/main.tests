@@ -1,8 +1,8 @@
 // These tests run the real main on a simulated machine, with the real C code.
 import crc
 import server/scenarios {
-  CommandResult, check_all_or_nothing, read_file, read_file_bytes, run_command, set_disk_fault,
-  write_file,
+  CommandResult, check_all_or_nothing, read_file, read_file_bytes, main_host, run_command,
+  set_disk_fault, start_command, write_file,
 }
 import ./handheld { Pixels }
 import ./legacy { Legacy }
@@ -458,6 +458,48 @@ test "if only the frames could be saved, pack says so and their checksum shows i
     set_disk_fault(:ok)
     expect run_command("show a.bg --frames a.fr")
       == refused("a.fr: these frames are for another background")
+  })
+}
+
+type Fault = disk_call(Int) | disk_sync(Int) | closed_output
+
+test "whatever fails, pack says which files it has replaced" with scenarios {
+  with_tool(() => {
+    write_file("torch", torches)
+    write_file("art.fr", "earlier")
+    fault = each(
+      List.filled_by(80, at => Fault.disk_call(at))
+        + List.filled_by(4, at => Fault.disk_sync(at))
+        + [Fault.closed_output]
+    )
+
+    if fault is :disk_call(at) {
+      main_host().edit_disk(disk => { disk.failing_calls = [at] })
+    }
+
+    if fault is :disk_sync(at) { set_disk_fault(:error_after(at)) }
+    process = start_command("pack torch -o art.bg --frames art.fr")
+    if fault is :closed_output { process.close_output() }
+    exit_code = process.wait_for_exit(10s)
+    main_host().edit_disk(disk => { disk.failing_calls = [] })
+    set_disk_fault(:ok)
+
+    // This one comes too late, which shows that every call has been tried.
+    if fault is :disk_call(79) { expect exit_code == 0 }
+
+    for name in ["art.bg", "art.fr"] {
+      is_new = read_file(name) != "earlier"
+      told = process.stderr()
+        .lines()
+        .filter(line => line.starts_with(name) and line.ends_with("replaced"))
+      if exit_code == 0 {
+        expect is_new and told.is_empty()
+      } else if is_new {
+        expect exit_code == 2 and told.size == 1
+      } else {
+        expect exit_code == 2 and told.all(line => line.contains("may have been"))
+      }
+    }
   })
 }
 
