@@ -19,6 +19,7 @@ None.
    tile or a palette. Ordinary drawings pack about as quickly, and messages only change where I ask.
 10. In a background packed with `--blank-zero`, a map entry of two zero bytes shows nothing but
     transparency, at every step of an animation.
+11. A failed `pack` never replaces one of my files without telling me.
 
 ## Other rules
 - If each square has at most one color apart from two shared ones, and `--palettes` allows a palette
@@ -53,9 +54,12 @@ None.
   a strip, even with no space after that word.
 - Pins, comments and blank lines may stand among a strip's rows, and a strip among a square's.
 - `pack` replaces existing files, but refuses to write over the drawing, or to write both files to one
-  place, even by another name. That and a missing `--frames` are reported before any misfit.
+  place, even by another name. That, a missing `--frames`, and an `--out` that's a folder or is in a
+  missing one are reported before any misfit.
 - The frames are saved before the background. So if a failed write leaves just one file new, it's the
   frames, and their checksum shows it unless the background was to stay the same.
+- A failed `pack` says "was replaced" of each file that it had saved, even one that's new or a stream.
+  If a file's own save fails, and it can't be seen to be as it was, it "may have been replaced".
 - If `--out` or `--frames` is standard output, as `/dev/stdout` is, the summary goes to standard error.
 - `--step` may be negative, and counts back from frame 0: step -1 shows each tile's last frame.
 - `show` refuses a frames file that lists a tile with fewer than two frames.

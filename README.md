@@ -53,6 +53,13 @@ checks the backgrounds.
     palette 0: . 1 2 3
     tile 0 is pinned, with palette 0 and 3 frames
 
+If `--out` is a folder, or is in one that's missing, nothing is written. If `pack` fails for another
+reason once it has saved a file, even in printing the summary, it says so:
+
+    $ out/tilepack pack examples/torch.txt -o /dev/full --frames torch.fr
+    /dev/full: the disk is full
+    torch.fr: the frames file was replaced
+
 `show` prints the pixels that the old unpacker shows for either packer's background. With `--frames`,
 each animated tile is first overwritten by its frame for `--step`, modulo its count. The step is 0
 unless it's given. Frames that were packed with another background are refused.
@@ -185,7 +192,10 @@ It's proved that nothing is saved unless that check has passed. The frames aren'
 - The C code, including that the old unpacker reads a file as the proofs do, at any step.
 - The options, the exit codes, the rest of what's printed and its line numbers, and that the rest of
   the program doesn't panic.
-- That `--out` and `--frames` can't name the drawing or each other.
+- That `--out` and `--frames` can't name the drawing or each other, and that nothing is written if
+  `--out` is a folder or is in a missing one.
+- That a failed `pack` names each file that it has replaced. That's tried with each of its calls to the
+  disk failing in turn. One that's killed can't say anything.
 - That a crash or a full disk leaves the earlier background or the whole new one. The frames are saved
   in the same way, but first, so they may be new when the background isn't. `show` then refuses them
   if the new background would have differed.

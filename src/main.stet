@@ -7,6 +7,7 @@ import cli
 import file_details
 import io
 import unicode
+import unix { FileInfo }
 import ./animation
 import ./comparison { Outcome, says_it_matches, was_shown }
 import ./drawing { Drawing }
@@ -99,6 +100,17 @@ fn name_one_file(first: Path, second: Path) -> Bool {
   io.is_within(one, other) and io.is_within(other, one)
 }
 
+// Fails as a save would, if the path names a folder or is in one that's missing.
+fn check_place(path: Path) {
+  if path.name() is none or path.display().ends_with("/") { fail io.error(path, :invalid) }
+  if io.stat(path) is some(found) and found.kind is :folder { fail io.error(path, :is_folder) }
+
+  // The limits don't let the folder be looked up by its own name.
+  if FileInfo.open_parent(path, :read) is :failed(reason) and reason is :missing | :not_folder {
+    fail io.error(path, reason)
+  }
+}
+
 // Refuses options with which the drawing, its frames or its background would be lost.
 fn check_outputs(source: cli.File, drawing: Drawing, options: Pack) {
   claim if succeeds { options.frames is not none or drawing.frames.is_empty() }
@@ -118,6 +130,25 @@ fn check_outputs(source: cli.File, drawing: Drawing, options: Pack) {
   } else if not drawing.frames.is_empty() {
     fail bad_input(source, "it has frames, so --frames has to name a file for them")
   }
+
+  // The background is saved last, so its own save would find this out too late.
+  check_place(options.out.path())
+}
+
+// Adds a line to `replaced` unless the file was left alone. A save can fail once the new file is in
+// place, as when its folder can't be synced.
+fn save(path: Path, contents: [u8], role: Str, edit replaced: List<Text>) {
+  earlier = io.stat(path)
+  io.save(path, contents) catch e {
+    is_as_it_was = (io.stat(path) == earlier) catch _ { false }
+    if not is_as_it_was {
+      replaced.push("{path}: the {role} file may have been replaced")
+    }
+
+    fail e
+  }
+
+  replaced.push("{path}: the {role} file was replaced")
 }
 
 spec fn is_not_streamed(path: Path) -> Bool {
@@ -196,16 +227,24 @@ fn pack(source: cli.File, options: Pack) {
     fail Failure { trouble: :wrong_file, message }
   }
 
-  // The frames are saved first, since only they have a checksum to show if the other save failed.
   var is_streamed = io.is_same_file(options.out.path(), standard_output())
-  if options.frames is some(frames) {
-    if io.is_same_file(frames.path(), standard_output()) { is_streamed = true }
-    io.save(frames.path(), animation.file_for(background, drawing, file))
+  if options.frames is some(frames) and io.is_same_file(frames.path(), standard_output()) {
+    is_streamed = true
   }
 
-  io.save(options.out.path(), file)
-  summary = report.summary(drawing, background, file.size)
-  if is_streamed { io.print_error(summary.trim_end()) } else { io.write_stdout(summary) }
+  var replaced = List<Text>()
+  {
+    // The frames are saved first, since only they have a checksum to show if the other save failed.
+    if options.frames is some(frames) {
+      save(frames.path(), animation.file_for(background, drawing, file), "frames", edit replaced)
+    }
+
+    save(options.out.path(), file, "background", edit replaced)
+    summary = report.summary(drawing, background, file.size)
+    if is_streamed { io.print_error(summary.trim_end()) } else { io.write_stdout(summary) }
+  } catch e {
+    fail Failure { trouble: :bad_input, message: (["{e.unquoted()}"] + replaced).join("\n") }
+  }
 }
 
 spec fn old_file_was_shown(drawing: Drawing) -> Bool {

@@ -56,3 +56,25 @@ refuses dangling new
 # A link to anywhere else is followed.
 "$PROGRAM" pack waving.txt -o again.bg --frames dangling > out
 cmp waving.fr new
+
+# The frames are left alone if --out is a folder or is in a missing one, even by way of a link.
+fails_to_save() {
+  code=0
+  "$PROGRAM" pack waving.txt -o "$1" --frames kept.fr 2> err || code=$?
+  test "$code" -eq 2
+}
+
+echo earlier > kept.fr
+mkdir folder
+ln -s lost/a.bg astray
+for out in lost/a.bg lost/ folder here astray; do
+  fails_to_save "$out"
+  test "$(cat kept.fr)" = earlier
+done
+
+# After any other failure, it says what it has replaced.
+fails_to_save /dev/full
+printf '%s\n' '/dev/full: the disk is full' 'kept.fr: the frames file was replaced' | cmp err -
+fails_to_save kept.bg > /dev/full
+printf '%s\n' 'standard output: the disk is full' 'kept.fr: the frames file was replaced' \
+  'kept.bg: the background file was replaced' | cmp err -
