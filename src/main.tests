@@ -647,3 +647,34 @@ test "two outlined shapes take two tiles, with a palette for each fill color" wi
     }
   })
 }
+
+test "below a pin, a palette is only spent if the total of tiles falls" with scenarios {
+  with_tool(() => {
+    squares: List<Pixels> = [[1; 64], [2; 64], [3; 64], [1; 64]]
+    write_file("art", text_of(squares, [(3, 100)]))
+    for options in ["", " --palettes 1", " --blank-zero"] {
+      expect run_command("compare art{options}") == CommandResult {
+        stdout: """
+          packer  tiles  palettes  bytes  result
+          old       101         1  1,640  matches the drawing
+          new       101         1  1,640  matches the drawing
+
+          """,
+      }
+    }
+
+    write_file("art", text_of(squares, [(3, 2)]))
+    expect run_command("compare art") == CommandResult {
+      stdout: """
+        packer  tiles  palettes  bytes  result
+        old         4         1     88  matches the drawing
+        new         3         2     76  matches the drawing
+
+        """,
+    }
+
+    // The blank tile takes one of the two numbers below the pin.
+    expect run_command("compare art --blank-zero").stdout
+      .ends_with("new         3         3     80  matches the drawing\n")
+  })
+}
