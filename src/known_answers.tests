@@ -4,7 +4,7 @@
 import random
 import ./handheld { PaletteCount, Pixels, max_palettes }
 import ./packer
-import ./sketches { drawing_of, mirrored, painted_shape, upside_down }
+import ./sketches { drawing_of, marks, mirrored, painted_shape, upside_down }
 
 // Paints each shape through a few of the palettes. The shapes come in runs that have the same ones,
 // as the scenery of one place does, so some palettes share many shapes and others few or none.
@@ -102,18 +102,34 @@ test "it takes no more tiles than a palette for each color beside the shared one
     <= tiles_with_shared_first(squares, shared)
 }
 
-test "allowing more palettes never costs a tile, and more are only used to save one" (seed: u64) {
+test "allowing more palettes never costs a tile, and more are only used to save one" (
+  seed: u64,
+  blank_zero: Bool,
+) {
   set_time_limit(120s)
   var rng = random.new(seed)
   inks = List.filled_by(rng.between(4, 10), at => u8(at + 1))
   var palettes = List<List<u8>>()
   for _ in 0..rng.between(2, 6) { palettes.push(rng.sample(inks, 3)) }
   shape_count = rng.between(3, 30)
-  drawing = drawing_of(painted(edit rng, shape_count, palettes, fewest_colors: 1))
+  var squares = painted(edit rng, shape_count, palettes, fewest_colors: 1)
+  if rng.chance(0.5) { squares.push(marks([])) }
 
+  // The pins may leave a gap for all of the other tiles, or some, or none.
+  var pins = List<(Int, Int)>()
+  for tile in rng.sample(List.filled_by(2 * squares.size, number => number), rng.below(4)) {
+    pins.push((squares.size, tile))
+    squares.push(if tile == 0 { marks([]) } else { squares[rng.below(squares.size)] })
+  }
+
+  drawing = drawing_of(squares, pins)
   var counts = List<(Int, Int)>()
-  for limit in palettes.size..=max_palettes {
-    background = packer.pack(drawing, limit)
+  for limit in 1..=max_palettes {
+    background = packer.pack(drawing, limit, blank_zero) catch packer.DoesNotFit(_) {
+      expect limit < palettes.size and counts.is_empty()
+      continue
+    }
+
     counts.push((background.tile_count(), background.palettes.size))
   }
 
