@@ -32,7 +32,7 @@ None.
   a color twice.
 - Saving a tile comes before saving a palette, so a spare palette may repeat another's colors in a
   different order. `--palettes` limits that. Raising it never costs a tile, and more palettes are
-  only used if they save one.
+  only used if they lower the printed total of tiles, with or without `--blank-zero`.
 - A pinned tile is stored the way up that it was drawn, and all of its squares use one palette. Its
   slots may change from one packing to the next, so `pack` prints its palette.
 - A tile's frames all show through that palette. So their colors count as colors of each square with

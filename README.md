@@ -90,6 +90,10 @@ A drawing is a text file, such as [examples/pond.txt](examples/pond.txt) or
 - `#` begins a comment, and blank lines are ignored.
 
 ## Tiles and palettes
+A spare palette is only used if it lowers the printed total of tiles, which counts the blank ones that
+fill a gap below a pin. If a lower `--palettes` gives the same total, you get no more palettes than it
+does.
+
 Suppose that, apart from two shared colors, each square has at most one color, counting its frames',
 and that `--palettes` allows a palette for each of those others. Then the drawing takes no more tiles
 than with those palettes, the shared colors first in each, such as `. 1 2 3` to `. 1 2 10`. That holds
@@ -171,21 +175,21 @@ It's proved that nothing is saved unless that check has passed. The frames aren'
 ## What's only tested
 - That without `--blank-zero`, whatever the old packer fits still fits, in no more tiles. That's tried
   on generated drawings with any colors and pins, and on some that leave the old packer none of its
-  1,024 tiles to spare. It's proved that by the search's own count of tiles, its palettes are no
-  worse than the ones that it takes to be the old packer's. That those are the old packer's, and that
-  the count is the file's, aren't proved.
-- That `--blank-zero` only renumbers the tiles, and costs at most one, and that `compare` gives it to
-  the new packer.
+  1,024 tiles to spare. It's proved that by the search's own count of tiles and of the gap below the
+  pins, its palettes give no higher total than the ones that it takes to be the old packer's. That
+  those are the old packer's, and that the counts are the file's, aren't proved.
+- That `--blank-zero` costs at most one tile, and that `compare` gives it to the new packer. It only
+  renumbers the tiles, unless they all fit below a pin, where one number fewer may change the palettes.
 - That without that option, a drawing with no frames packs to the bytes that it did before there were
-  any, and that frames which add no color to their squares leave those bytes alone. If they do add
-  one, the old packer may fit a drawing that this one refuses, or fit it in fewer tiles.
+  any, unless it now saves a tile or a palette. Frames which add no color to their squares leave those
+  bytes alone. If they do add one, the old packer may fit a drawing that this one refuses, or fit it
+  in fewer tiles.
 - That squares share a tile after a flip or a change of colors. With the palettes that it chooses, it
   takes the fewest tiles possible, which is tested against trying every choice. It's also tested to
   take one tile for each shape, on drawings whose shapes of two or three colors were painted through
   palettes that share no color.
 - The rule on shared colors, under [Tiles and palettes](#tiles-and-palettes).
-- That allowing more palettes never costs a tile, and that more are only used if they save one. Below
-  a high pin, though, a saved tile may just become a blank one, and leave the total as it was.
+- That allowing more palettes never costs a tile, and that more are only used if they lower the total.
 - Which squares lose when palettes or tiles run out, and that enough are blamed when tiles do. Once a
   drawing's colors don't fit, even for one square with four of them, the proofs would let any other
   square be blamed for want of a palette.

@@ -4,7 +4,7 @@
 import random
 import ./handheld { PaletteCount, Pixels, max_palettes }
 import ./packer
-import ./sketches { drawing_of, marks, mirrored, painted_shape, upside_down }
+import ./sketches { Art, drawing_of, marks, mirrored, painted_shape, upside_down }
 
 // Paints each shape through a few of the palettes. The shapes come in runs that have the same ones,
 // as the scenery of one place does, so some palettes share many shapes and others few or none.
@@ -102,12 +102,9 @@ test "it takes no more tiles than a palette for each color beside the shared one
     <= tiles_with_shared_first(squares, shared)
 }
 
-test "allowing more palettes never costs a tile, and more are only used to save one" (
-  seed: u64,
-  blank_zero: Bool,
-) {
-  set_time_limit(120s)
-  var rng = random.new(seed)
+// Paints shapes through palettes that share colors, and returns how many of those there are too.
+// The pins may leave a gap for all of the other tiles, or some, or none.
+fn tangled_art(edit rng: random.Rng) -> (Art, Int) {
   inks = List.filled_by(rng.between(4, 10), at => u8(at + 1))
   var palettes = List<List<u8>>()
   for _ in 0..rng.between(2, 6) { palettes.push(rng.sample(inks, 3)) }
@@ -115,18 +112,27 @@ test "allowing more palettes never costs a tile, and more are only used to save 
   var squares = painted(edit rng, shape_count, palettes, fewest_colors: 1)
   if rng.chance(0.5) { squares.push(marks([])) }
 
-  // The pins may leave a gap for all of the other tiles, or some, or none.
   var pins = List<(Int, Int)>()
   for tile in rng.sample(List.filled_by(2 * squares.size, number => number), rng.below(4)) {
     pins.push((squares.size, tile))
     squares.push(if tile == 0 { marks([]) } else { squares[rng.below(squares.size)] })
   }
 
-  drawing = drawing_of(squares, pins)
+  (Art { columns: 1, squares, pins }, palettes.size)
+}
+
+test "allowing more palettes never costs a tile, and more are only used to save one" (
+  seed: u64,
+  blank_zero: Bool,
+) {
+  set_time_limit(120s)
+  var rng = random.new(seed)
+  (art, enough) = tangled_art(edit rng)
+  drawing = art.drawing()
   var counts = List<(Int, Int)>()
   for limit in 1..=max_palettes {
     background = packer.pack(drawing, limit, blank_zero) catch packer.DoesNotFit(_) {
-      expect limit < palettes.size and counts.is_empty()
+      expect limit < enough and counts.is_empty()
       continue
     }
 
@@ -134,4 +140,17 @@ test "allowing more palettes never costs a tile, and more are only used to save 
   }
 
   expect counts == counts.sorted().reversed()
+}
+
+test "the palettes that a gap saves never cost a tile" (seed: u64, blank_zero: Bool) {
+  set_time_limit(120s)
+  var rng = random.new(seed)
+  (art, _) = tangled_art(edit rng)
+
+  // The same squares, with their pins moved down so that they leave no gap above tile 0.
+  tiles = art.pins.map(((_, tile)) => tile).filter(tile => tile > 0)
+  lowered = art.pins.map(((square, tile)) => (square, tiles.count(other => other <= tile)))
+  fewest = packer.pack(Art { ..art, pins: lowered }.drawing(), 8, blank_zero).tile_count()
+  expect packer.pack(art.drawing(), 8, blank_zero).tile_count()
+    == max(fewest, (tiles.max() else 0) + 1)
 }

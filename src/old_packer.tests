@@ -6,7 +6,9 @@ import random
 import ./handheld { PaletteCount, Pixels, max_tiles }
 import ./legacy { Legacy }
 import ./packer
-import ./sketches { Art, expect_rules_kept, map_entries, marks, mirrored, numbered_shape }
+import ./sketches {
+  Art, expect_rules_kept, map_entries, marks, mirrored, numbered_shape, painted_shape,
+}
 
 // A tile of one to three slots, which it uses in any order. Some are flips of themselves, apart
 // from their slots.
@@ -80,8 +82,12 @@ fn expect_no_worse(art: Art, limit: PaletteCount) {
   old_file = legacy.pack(drawing, limit)
   new_file = packer.pack(drawing, limit).encode()
   expect_rules_kept(new_file, art, limit)
+  (old_counts, new_counts) = (Legacy.unpack(old_file), Legacy.unpack(new_file))
+  expect new_counts.tile_count <= old_counts.tile_count
+
+  // More of a gap is only filled to save a palette.
   expect numbers_used(new_file, art).size <= numbers_used(old_file, art).size
-  expect Legacy.unpack(new_file).tile_count <= Legacy.unpack(old_file).tile_count
+    or new_counts.palette_count < old_counts.palette_count
 }
 
 // Takes up every number that the old packer has to spare, with new shapes and with pins. These
@@ -137,15 +143,67 @@ test "it packs a full drawing that needs the old packer's palettes" {
   expect_no_worse(filled_up(edit rng, art, 3), 3)
 }
 
-// The checksum was taken from the version before frames were added.
-test "drawings without frames pack to the bytes that they used to" {
-  set_time_limit(120s)
-  var rng = random.new(0), checksum: u32 = 0
-  for round in 0..40 {
-    limit = PaletteCount(round % 8 + 1)
-    drawing = as_far_as_it_fits(any_art(edit rng, limit), limit).drawing()
-    checksum = crc.crc32(checksum, packer.pack(drawing, limit).encode())
-  }
+test "it fills more of a gap than the old packer does, to save a palette" {
+  squares = List.filled_by(3, at => painted_shape(at + 1, [u8(at + 1)]))
+    + [marks([4, 5, 1]), marks([6, 2, 3]), painted_shape(1, [4]), marks([])]
+  art = Art { columns: 1, squares, pins: [(6, 100)] }
+  (old_file, new_file) = (legacy.pack(art.drawing(), 8), packer.pack(art.drawing(), 8).encode())
+  expect (numbers_used(old_file, art).size, Legacy.unpack(old_file).palette_count) == (5, 3)
+  expect (numbers_used(new_file, art).size, Legacy.unpack(new_file).palette_count) == (6, 2)
+  expect_no_worse(art, 8)
+}
 
-  expect checksum == 915_012_794
+// The tiles, palettes and checksum of each drawing below, in the version before frames were added.
+const earlier_files: List<(Int, Int, u32)> = [
+  (190, 1, 0x280acd88),
+  (8, 2, 0xdea59a80),
+  (7, 3, 0xbf65a3e0),
+  (621, 4, 0x2e5a0a9b),
+  (764, 5, 0x378c0075),
+  (311, 6, 0x8eb0ee40),
+  (292, 7, 0xf8fb52dc),
+  (4, 7, 0xafbdd5e8),
+  (43, 1, 0x72f6c8f3),
+  (676, 2, 0x579325c7),
+  (81, 3, 0xbfa0c646),
+  (602, 3, 0x44417bed),
+  (265, 5, 0xd75af60c),
+  (392, 6, 0x73b8ccc6),
+  (47, 7, 0x72387778),
+  (859, 8, 0x828c611f),
+  (104, 1, 0x2ec38619),
+  (160, 2, 0xf2c91180),
+  (127, 3, 0x74ecccc1),
+  (516, 4, 0xa245ee37),
+  (124, 5, 0xaa2c78f9),
+  (71, 6, 0x05545a1e),
+  (287, 7, 0x446cd409),
+  (20, 8, 0x5b6b2613),
+  (16, 1, 0x010fc02e),
+  (107, 1, 0x1dce9797),
+  (420, 3, 0x2145e976),
+  (246, 4, 0x03fd36ca),
+  (331, 4, 0x3e4e97c4),
+  (552, 6, 0x619d2a0d),
+  (4, 6, 0xd7c8e86f),
+  (15, 8, 0x103e951f),
+  (661, 1, 0x5924c12b),
+  (147, 2, 0x3193b067),
+  (267, 3, 0x6704251d),
+  (105, 4, 0xc2978b22),
+  (126, 5, 0x963ed2f4),
+  (4, 6, 0xdf30606e),
+  (603, 7, 0x2910c6a8),
+  (632, 8, 0x6052ab4d),
+]
+
+test "drawings pack to the bytes that they used to, unless they save a tile or a palette" {
+  set_time_limit(120s)
+  var rng = random.new(0)
+  for round, (tiles, palettes, checksum) in earlier_files {
+    limit = PaletteCount(round % 8 + 1)
+    background = packer.pack(as_far_as_it_fits(any_art(edit rng, limit), limit).drawing(), limit)
+    expect crc.crc32(0, background.encode()) == checksum
+      or (background.tile_count(), background.palettes.size) < (tiles, palettes)
+  }
 }

@@ -259,7 +259,8 @@ pub fn pack(drawing: Drawing, limit: PaletteCount, blank_zero: Bool = false) -> 
     fail DoesNotFit { misfits: in_order }
   }
 
-  tileset.assemble(drawing, recolor.plan(drawing, groups, limit), blank_zero) catch e {
+  plan = recolor.plan(drawing, groups, limit, blank_zero)
+  tileset.assemble(drawing, plan, blank_zero) catch e {
     fail DoesNotFit { misfits: e.squares.map(square => Misfit { square, reason: :no_tile }) }
   }
 }

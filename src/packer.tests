@@ -268,6 +268,13 @@ test "with blank_zero, tile 0 can only have frames that are transparent too" {
   ) fails DoesNotFit { misfits: [Misfit { square: 1, reason: :colors_in_tile_zero([7]) }] }
 }
 
+test "with blank_zero, a palette is spent if the blank tile leaves too few numbers below a pin" {
+  drawing = drawing_of([[2; 64], [3; 64], marks([])], [(2, 2)])
+  (plain, zeroed) = (pack(drawing, 2), pack(drawing, 2, blank_zero: true))
+  expect (plain.tile_count(), plain.palettes.size) == (3, 1)
+  expect (zeroed.tile_count(), zeroed.palettes.size) == (3, 2)
+}
+
 // The model starts from the map without the option. Transparent squares become zeros, and the other
 // tiles take the numbers from 1 that aren't pinned, as they first appear.
 fn renumbered(entries: [Int], art: Art) -> List<Int> {
@@ -287,7 +294,7 @@ fn renumbered(entries: [Int], art: Art) -> List<Int> {
   changed
 }
 
-test "blank_zero only renumbers the tiles, and zeros then show nothing at any step" (
+test "blank_zero renumbers the tiles, and zeros then show nothing at any step" (
   sketches: Sketches,
   rows: FewRows,
   frames: FrameSketches,
@@ -315,10 +322,16 @@ test "blank_zero only renumbers the tiles, and zeros then show nothing at any st
   background = pack(drawing, limit, blank_zero: true)
   file = background.encode()
   expect_rules_kept(file, art, limit)
-  expect background.palettes == plain.palettes
-  expect map_entries(file, art) == renumbered(map_entries(plain.encode(), art), art)
+  if background.palettes == plain.palettes {
+    expect map_entries(file, art) == renumbered(map_entries(plain.encode(), art), art)
+  } else {
+    // The blank tile has taken a number from the gap below a pin, which had held all of the others.
+    expect art.pins.any(((_, tile)) => tile == plain.tile_count() - 1)
+    expect not art.pins.any(((_, tile)) => tile == 0)
+  }
+
   expect 0 <= background.tile_count() - plain.tile_count() <= 1
-  expect file[12 + 4 * plain.palettes.size..][..16].all(byte => byte == 0)
+  expect file[12 + 4 * background.palettes.size..][..16].all(byte => byte == 0)
 
   frames_file = animation.file_for(background, drawing, file)
   for step in 0..=art.frames.size {

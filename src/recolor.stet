@@ -3,7 +3,7 @@
 import ./background { PaletteNumber }
 import ./color_groups { Colors, has_group, has_palette, holds, is_within }
 import ./drawing { Drawing }
-import ./handheld { Palette, PaletteCount, Tile, max_palettes }
+import ./handheld { Palette, PaletteCount, Tile, blank_tile, max_palettes }
 import ./shapes {
   Coloring, arrangements_in, arrangements_in_any, fewest_arrangements, is_coloring_of,
 }
@@ -250,7 +250,15 @@ fn family_of(colorings: Colorings, edit places: Map<Coloring, Size>) -> List<Siz
   family.sorted()
 }
 
-fn demand_of(drawing: Drawing, survey: Survey) -> Demand {
+// How many numbers below the highest pin are left for the survey's tiles.
+fn gap_below_pins(drawing: Drawing, survey: Survey, blank_zero: Bool) -> Int {
+  pinned = Set.of(drawing.pins.values())
+  highest = pinned.keys().max() else return 0
+  has_unused_blank = blank_zero and not pinned.has(0) and not survey.has(blank_tile)
+  highest + 1 - pinned.size - if has_unused_blank { 1 } else { 0 }
+}
+
+fn demand_of(drawing: Drawing, survey: Survey, blank_zero: Bool) -> Demand {
   proved require is_survey_of(survey, drawing) and has_few_colors(drawing)
   proved require survey.values().sum(colorings => colorings.size) <= drawing.square_count()
   claim result.is_consistent() and are_needs_of(result.needs, drawing)
@@ -280,7 +288,8 @@ fn demand_of(drawing: Drawing, survey: Survey) -> Demand {
     families.increment(family_of(colorings, edit places))
   }
 
-  Demand { needs, colorings: places.keys(), families }
+  gap = gap_below_pins(drawing, survey, blank_zero)
+  Demand { needs, colorings: places.keys(), families, gap }
 }
 
 pub spec fn pins_are_alike(drawing: Drawing) -> Bool {
@@ -291,7 +300,12 @@ pub spec fn pins_are_alike(drawing: Drawing) -> Bool {
   }
 }
 
-pub fn plan(drawing: Drawing, groups: [Colors], limit: PaletteCount) -> Plan {
+pub fn plan(
+  drawing: Drawing,
+  groups: [Colors],
+  limit: PaletteCount,
+  blank_zero: Bool = false,
+) -> Plan {
   proved require every square in 0..drawing.square_count() {
     has_group(drawing.colors_of(square), groups)
   }
@@ -311,6 +325,6 @@ pub fn plan(drawing: Drawing, groups: [Colors], limit: PaletteCount) -> Plan {
   }
 
   survey = survey_of(drawing)
-  palettes = slot_search.arrange(demand_of(drawing, survey), groups, limit)
+  palettes = slot_search.arrange(demand_of(drawing, survey, blank_zero), groups, limit)
   Plan { palettes, choices: choose_palettes(drawing, survey, palettes) }
 }

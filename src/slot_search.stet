@@ -13,6 +13,7 @@ pub data Demand {
   // A family is the colorings of one shape, as places in that list. Its value is how many shapes
   // have it.
   families: Map<List<Size>, Int>,
+  gap: Int = 0,  // The shapes can have this many tiles below a pin, without raising the total.
 }
 
 // Each coloring is that of a need, and the families count no more squares than a drawing can have.
@@ -205,15 +206,16 @@ fn Demand.improve(self, edit palettes: List<Palette>) {
   }
 }
 
-// Removes the palettes that neither hold a need alone nor save a tile.
-fn Demand.trim(self, edit palettes: List<Palette>) {
+// Removes the palettes that neither hold a need alone nor save a tile. Up to `free` tiles cost
+// nothing.
+fn Demand.trim(self, edit palettes: List<Palette>, free: Int) {
   proved require @is_consistent() and @is_met_by(palettes)
   claim never panics
   claim @is_met_by(palettes)
   claim palettes.size <= old palettes.size
-  claim @score(palettes).tiles <= @score(old palettes).tiles
+  claim @score(palettes).tiles <= max(@score(old palettes).tiles, free)
 
-  tiles = @score(palettes).tiles
+  tiles = max(@score(palettes).tiles, free)
   for place in reverse 0..palettes.size {
     invariant @is_met_by(palettes) and @score(palettes).tiles <= tiles
 
@@ -263,15 +265,16 @@ fn Demand.search_from(self, groups: [Colors], limit: PaletteCount) -> List<Palet
 
   var palettes = palettes_for(groups, limit)
   @improve(edit palettes)
-  @trim(edit palettes)
+  @trim(edit palettes, free: 0)
   palettes
 }
 
-// Lower is better. Saving a tile comes before saving a palette.
-fn Demand.cost(self, palettes: [Palette]) -> (Int, Int) {
+// Lower is better. Saving a tile comes before saving a palette, but up to `free` tiles cost
+// nothing.
+fn Demand.cost(self, palettes: [Palette], free: Int = 0) -> (Int, Int) {
   proved require @is_consistent() and serve(palettes, @needs)
 
-  (@score(palettes).tiles, palettes.size)
+  (max(@score(palettes).tiles, free), palettes.size)
 }
 
 // The search starts from `groups`, and also from the old packer's palettes, so that it never ends
@@ -318,34 +321,40 @@ fn Demand.around_shared_colors(self, limit: PaletteCount) -> List<List<Palette>>
     // A color that's shared would be in its group twice, so it gets none.
     groups = colors.filter_map(color => Colors.of(shared + [color]))
     if groups.size <= limit and @needs.all(need => groups.any(group => holds(group, need))) {
-      var palettes = palettes_for(groups, limit)
-      @trim(edit palettes)
-      answers.push(palettes)
+      answers.push(palettes_for(groups, limit))
     }
   }
 
   answers
 }
 
-// Spare palettes can lead the search astray, so it's run with each lower limit too.
+// Spare palettes can lead the search astray, so it's run with each lower limit too. Every answer
+// for a lower limit is among those that are judged, so none of those is better than the result.
 pub fn arrange(demand: Demand, groups: [Colors], limit: PaletteCount) -> List<Palette> {
   proved require demand.is_consistent() and groups.size <= limit
   proved require every need in demand.needs { has_group(need, groups) }
   claim demand.is_met_by(result) and result.size <= limit
   claim if demand.first_fit(limit) is some(old_groups) {
-    demand.score(result).tiles <= demand.score(palettes_for(old_groups, limit)).tiles
+    demand.score(result).tiles
+      <= max(demand.score(palettes_for(old_groups, limit)).tiles, demand.gap)
   }
 
   claim never panics
 
-  var best = demand.search_within(groups, limit)
+  widest = demand.search_within(groups, limit)
+  var best = widest, answers = List<List<Palette>>()
   for lower in max(groups.size, 1)..limit {
     other = demand.search_within(groups, lower)
     if demand.cost(other) < demand.cost(best) { best = other }
+    answers.push(other)
   }
 
-  for other in demand.around_shared_colors(limit) {
-    if demand.cost(other) < demand.cost(best) { best = other }
+  // A drawing's files mustn't change for nothing. So that choice only gives way to one that's
+  // better by the total, in which the gap counts whether or not it's filled.
+  for answer in answers + [widest] + demand.around_shared_colors(limit) {
+    var other = copy answer
+    demand.trim(edit other, free: demand.gap)
+    if demand.cost(other, free: demand.gap) < demand.cost(best, free: demand.gap) { best = other }
   }
 
   best
