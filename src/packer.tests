@@ -175,6 +175,29 @@ test "a square is reported if there's no tile left for it" {
   }
 }
 
+// With colors 2 and 4 first, three palettes give these squares the five tiles that the search needs
+// four for. Other squares would then be named.
+test "saving a palette doesn't change which squares are named, when tiles run out anyway" {
+  painted: List<(Int, List<u8>)> = [
+    (1, [2, 1]),
+    (1, [3, 4]),
+    (1, [2, 5]),
+    (1, [1, 4]),
+    (6, [2, 4, 5]),
+    (7, [5, 2]),
+    (7, [3, 2]),
+    (6, [3, 2]),
+    (1, [5, 4]),
+  ]
+
+  squares = painted.map(((shape, colors)) => painted_shape(shape, colors))
+  expect counts(squares, limit: 5) == (5, 3)
+
+  common = List.filled_by(3 * 1023, at => painted_shape(100 + at % 1023, [2]))
+  misfits = List.filled_by(6, at => Misfit { square: 3 + at, reason: :no_tile })
+  expect pack(drawing_of(squares + common), 5) fails DoesNotFit { misfits }
+}
+
 test "a pinned square passes over a palette that lacks its frames' colors" {
   art = Art {
     columns: 3,

@@ -3,11 +3,11 @@
 import ./background { PaletteNumber }
 import ./color_groups { Colors, has_group, has_palette, holds, is_within }
 import ./drawing { Drawing }
-import ./handheld { Palette, PaletteCount, Tile, blank_tile, max_palettes }
+import ./handheld { Palette, PaletteCount, Tile, blank_tile, max_palettes, max_tiles }
 import ./shapes {
   Coloring, arrangements_in, arrangements_in_any, fewest_arrangements, is_coloring_of,
 }
-import ./slot_search { Demand }
+import ./slot_search { Demand, Room }
 import ./tileset { Plan, gives_colorless_zero, is_suited, treats_alike }
 
 // The squares of one shape, by their coloring.
@@ -250,12 +250,13 @@ fn family_of(colorings: Colorings, edit places: Map<Coloring, Size>) -> List<Siz
   family.sorted()
 }
 
-// How many numbers below the highest pin are left for the survey's tiles.
-fn gap_below_pins(drawing: Drawing, survey: Survey, blank_zero: Bool) -> Int {
+// The pins take up numbers, and so does a blank tile 0 that isn't one of the survey's shapes.
+fn room_for(survey: Survey, drawing: Drawing, blank_zero: Bool) -> Room {
   pinned = Set.of(drawing.pins.values())
-  highest = pinned.keys().max() else return 0
   has_unused_blank = blank_zero and not pinned.has(0) and not survey.has(blank_tile)
-  highest + 1 - pinned.size - if has_unused_blank { 1 } else { 0 }
+  taken = if has_unused_blank { pinned.size + 1 } else { pinned.size }
+  below_pins = if pinned.keys().max() is some(highest) { highest + 1 - taken } else { 0 }
+  Room { below_pins, in_all: max_tiles - taken }
 }
 
 fn demand_of(drawing: Drawing, survey: Survey, blank_zero: Bool) -> Demand {
@@ -288,8 +289,8 @@ fn demand_of(drawing: Drawing, survey: Survey, blank_zero: Bool) -> Demand {
     families.increment(family_of(colorings, edit places))
   }
 
-  gap = gap_below_pins(drawing, survey, blank_zero)
-  Demand { needs, colorings: places.keys(), families, gap }
+  room = room_for(survey, drawing, blank_zero)
+  Demand { needs, colorings: places.keys(), families, room }
 }
 
 pub spec fn pins_are_alike(drawing: Drawing) -> Bool {

@@ -3,7 +3,9 @@
 // that all begin with the same colors. So its answer is good, but not always the best.
 
 import ./color_groups { Colors, has_group, has_palette, holds, is_within, serve, union }
-import ./handheld { Palette, PaletteCount, has_no_repeats, max_palettes, palette_of, transparent }
+import ./handheld {
+  Palette, PaletteCount, has_no_repeats, max_palettes, max_tiles, palette_of, transparent,
+}
 import ./shapes { Coloring, arrangement_count, arrangements_in_any, fewest_arrangements }
 
 // What the palettes have to do.
@@ -13,8 +15,12 @@ pub data Demand {
   // A family is the colorings of one shape, as places in that list. Its value is how many shapes
   // have it.
   families: Map<List<Size>, Int>,
-  gap: Int = 0,  // The shapes can have this many tiles below a pin, without raising the total.
+  room: Room = Room {},
 }
+
+// How many tiles the shapes can have: below the highest pin, where they don't raise the total, and
+// in all.
+pub data Room { below_pins: Int = 0, in_all: Int = max_tiles }
 
 // Each coloring is that of a need, and the families count no more squares than a drawing can have.
 pub spec fn Demand.is_consistent(self) -> Bool {
@@ -269,12 +275,20 @@ fn Demand.search_from(self, groups: [Colors], limit: PaletteCount) -> List<Palet
   palettes
 }
 
-// Lower is better. Saving a tile comes before saving a palette, but up to `free` tiles cost
-// nothing.
-fn Demand.cost(self, palettes: [Palette], free: Int = 0) -> (Int, Int) {
+// Lower is better. Saving a tile comes before saving a palette.
+fn Demand.cost(self, palettes: [Palette]) -> (Int, Int) {
   proved require @is_consistent() and serve(palettes, @needs)
 
-  (max(@score(palettes).tiles, free), palettes.size)
+  (@score(palettes).tiles, palettes.size)
+}
+
+// The cost as the artist sees it. A gap below a pin counts whether or not it's filled, and palettes
+// don't count if the drawing is refused anyway.
+fn Demand.visible_cost(self, palettes: [Palette]) -> (Int, Int) {
+  proved require @is_consistent() and serve(palettes, @needs)
+
+  tiles = @score(palettes).tiles
+  (max(tiles, @room.below_pins), if tiles <= @room.in_all { palettes.size } else { 0 })
 }
 
 // The search starts from `groups`, and also from the old packer's palettes, so that it never ends
@@ -336,7 +350,7 @@ pub fn arrange(demand: Demand, groups: [Colors], limit: PaletteCount) -> List<Pa
   claim demand.is_met_by(result) and result.size <= limit
   claim if demand.first_fit(limit) is some(old_groups) {
     demand.score(result).tiles
-      <= max(demand.score(palettes_for(old_groups, limit)).tiles, demand.gap)
+      <= max(demand.score(palettes_for(old_groups, limit)).tiles, demand.room.below_pins)
   }
 
   claim never panics
@@ -349,12 +363,12 @@ pub fn arrange(demand: Demand, groups: [Colors], limit: PaletteCount) -> List<Pa
     answers.push(other)
   }
 
-  // A drawing's files mustn't change for nothing. So that choice only gives way to one that's
-  // better by the total, in which the gap counts whether or not it's filled.
+  // A drawing's files and messages mustn't change for nothing, so that choice only gives way to one
+  // that the artist can see is better.
   for answer in answers + [widest] + demand.around_shared_colors(limit) {
     var other = copy answer
-    demand.trim(edit other, free: demand.gap)
-    if demand.cost(other, free: demand.gap) < demand.cost(best, free: demand.gap) { best = other }
+    demand.trim(edit other, free: demand.room.below_pins)
+    if demand.visible_cost(other) < demand.visible_cost(best) { best = other }
   }
 
   best
