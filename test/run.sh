@@ -34,6 +34,23 @@ cmp out err
 gzip < waving.bg | tail -c 8 | head -c 4 > sum
 head -c 8 waving.fr | tail -c 4 | cmp sum -
 
+# If standard error leads to one of the files too, there's no summary.
+"$PROGRAM" pack waving.txt -o /dev/stdout --frames /dev/stderr > a.bg 2> a.fr
+cmp waving.bg a.bg
+cmp waving.fr a.fr
+"$PROGRAM" pack waving.txt -o /dev/stderr --frames /dev/stdout 2> a.bg > a.fr
+cmp waving.bg a.bg
+cmp waving.fr a.fr
+"$PROGRAM" pack flags.txt -o /dev/stdout > a.bg 2>&1
+cmp flags.bg a.bg
+"$PROGRAM" pack waving.txt -o a.bg --frames /dev/fd/2 2>&1 | cat > a.fr
+cmp waving.fr a.fr
+
+# It's still printed if just standard error does.
+"$PROGRAM" pack waving.txt -o a.bg --frames /dev/stderr > summary 2> a.fr
+cmp waving.fr a.fr
+cmp out summary
+
 # The two files can't be one, by any name, whether or not it exists yet.
 refuses() {
   code=0
