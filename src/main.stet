@@ -93,6 +93,8 @@ fn does_not_fit(source: cli.File, drawing: Drawing, why: packer.DoesNotFit) -> F
 
 fn standard_output() -> Path { "/dev/stdout" }
 
+fn standard_error() -> Path { "/dev/stderr" }
+
 // The file needn't exist yet, and a link may lead to where it will be.
 fn name_one_file(first: Path, second: Path) -> Bool {
   if io.is_same_file(first, second) { return true }
@@ -151,10 +153,13 @@ fn save(path: Path, contents: [u8], role: Str, edit replaced: List<Text>) {
   replaced.push("{path}: the {role} file was replaced")
 }
 
-spec fn is_not_streamed(path: Path) -> Bool {
-  any io.is_same_file(first, second) returned false {
-    first == path and second == standard_output()
-  }
+spec fn was_found_apart(path: Path, stream: Path) -> Bool {
+  any io.is_same_file(first, second) returned false { first == path and second == stream }
+}
+
+spec fn leads_to_neither_file(stream: Path, options: Pack) -> Bool {
+  was_found_apart(options.out.path(), stream)
+    and if options.frames is some(frames) { was_found_apart(frames.path(), stream) }
 }
 
 spec fn are_frames_for(file: [u8], art: Drawing, options: Pack, path: Path, saved: [u8]) -> Bool {
@@ -201,10 +206,9 @@ fn pack(source: cli.File, options: Pack) {
 
   // Nothing that it prints can end up in either file.
   claim never uses Stdout except [io.write_stdout]
-  claim before io.write_stdout(_) {
-    is_not_streamed(options.out.path())
-      and if options.frames is some(frames) { is_not_streamed(frames.path()) }
-  }
+  claim never uses Stderr except [io.print_error]
+  claim before io.write_stdout(_) { leads_to_neither_file(standard_output(), options) }
+  claim before io.print_error(_) { leads_to_neither_file(standard_error(), options) }
 
   // If it says that the drawing doesn't fit, it has ground to, and has left the files alone.
   claim if fails Failure { trouble: :does_not_fit, .. } {
