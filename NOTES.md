@@ -20,6 +20,7 @@ None.
 10. In a background packed with `--blank-zero`, a map entry of two zero bytes shows nothing but
     transparency, at every step of an animation.
 11. A failed `pack` never replaces one of my files without telling me.
+12. When `pack` succeeds, each file holds only what FORMAT.md says, wherever I sent it.
 
 ## Other rules
 - If each square has at most one color apart from two shared ones, and `--palettes` allows a palette
@@ -61,6 +62,7 @@ None.
 - A failed `pack` says "was replaced" of each file that it had saved, even one that's new or a stream.
   If a file's own save fails, and it can't be seen to be as it was, it "may have been replaced".
 - If `--out` or `--frames` is standard output, as `/dev/stdout` is, the summary goes to standard error.
+  If that leads to one of the files too, the summary is left out.
 - `--step` may be negative, and counts back from frame 0: step -1 shows each tile's last frame.
 - `show` refuses a frames file that lists a tile with fewer than two frames.
 - `show` reports the first of these: a background that's refused, a frames file that's laid out wrongly,

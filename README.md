@@ -126,9 +126,9 @@ step, and every other square is as it was drawn. Just the transparent pixels use
 `--blank-zero`, an entry of two zero bytes still shows nothing, at every step.
 
 `pack` only succeeds once it has saved the background at `--out`, and the frames at `--frames` if the
-drawing has any or that option is given. The program saves nothing else. It only prints to standard
-output if both files go somewhere else. Nothing keeps its messages out of a file that you send to
-standard error.
+drawing has any or that option is given. The program saves nothing else. It only prints the summary
+to standard output, or to standard error, once it has found that neither file goes there. The message
+of a `pack` that fails always goes to standard error.
 
 **Fitting** (src/refusals.stet). `pack` never says that a drawing doesn't fit if all of these are true:
 - **Colors:** Some choice of palettes, no more than you allowed, holds each square's colors along with

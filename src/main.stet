@@ -162,6 +162,14 @@ spec fn leads_to_neither_file(stream: Path, options: Pack) -> Bool {
     and if options.frames is some(frames) { was_found_apart(frames.path(), stream) }
 }
 
+fn is_free(stream: Path, options: Pack) -> Bool {
+  claim if succeeds and result { leads_to_neither_file(stream, options) }
+
+  if io.is_same_file(options.out.path(), stream) { return false }
+  frames = options.frames else return true
+  not io.is_same_file(frames.path(), stream)
+}
+
 spec fn are_frames_for(file: [u8], art: Drawing, options: Pack, path: Path, saved: [u8]) -> Bool {
   options.frames is some(frames)
     and path == frames.path()
@@ -231,11 +239,9 @@ fn pack(source: cli.File, options: Pack) {
     fail Failure { trouble: :wrong_file, message }
   }
 
-  var is_streamed = io.is_same_file(options.out.path(), standard_output())
-  if options.frames is some(frames) and io.is_same_file(frames.path(), standard_output()) {
-    is_streamed = true
-  }
-
+  // This is asked before the saves, which put other files under those names.
+  is_output_free = is_free(standard_output(), options)
+  is_error_free = not is_output_free and is_free(standard_error(), options)
   var replaced = List<Text>()
   {
     // The frames are saved first, since only they have a checksum to show if the other save failed.
@@ -245,7 +251,11 @@ fn pack(source: cli.File, options: Pack) {
 
     save(options.out.path(), file, "background", edit replaced)
     summary = report.summary(drawing, background, file.size)
-    if is_streamed { io.print_error(summary.trim_end()) } else { io.write_stdout(summary) }
+    if is_output_free {
+      io.write_stdout(summary)
+    } else if is_error_free {
+      io.print_error(summary.trim_end())
+    }
   } catch e {
     fail Failure { trouble: :bad_input, message: (["{e.unquoted()}"] + replaced).join("\n") }
   }

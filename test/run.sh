@@ -43,7 +43,9 @@ cmp waving.bg a.bg
 cmp waving.fr a.fr
 "$PROGRAM" pack flags.txt -o /dev/stdout > a.bg 2>&1
 cmp flags.bg a.bg
-"$PROGRAM" pack waving.txt -o a.bg --frames /dev/fd/2 2>&1 | cat > a.fr
+"$PROGRAM" pack flags.txt -o a.bg > a.bg 2>&1
+cmp flags.bg a.bg
+"$PROGRAM" pack waving.txt -o a.bg --frames /dev/stderr 2>&1 | cat > a.fr
 cmp waving.fr a.fr
 
 # It's still printed if just standard error does.
