@@ -273,6 +273,21 @@ test "only an animated square is said to have too many colors with its frames" w
   })
 }
 
+test "a square that lacks a palette isn't said to have its frames' colors" with scenarios {
+  with_tool(() => {
+    bars = handheld.pixels_by(at => u8(at % 8 % 3 + 1))
+    write_file("art", text_of([bars, bars, nothing], [(2, 5)]) + strip_of([(5, [9; 64])]))
+    expect run_command("pack art -o a.bg --frames a.fr -p 1") == CommandResult {
+      exit_code: 1,
+      stderr: """
+        art:1: square 2,0 has colors with its frames (9) that no palette has room for
+        art: 1 square doesn't fit
+
+        """,
+    }
+  })
+}
+
 // It has two flames, and the first is pinned to tile 0, with `flare` and `ember` as its frames.
 const torches: [u8] = embed "../examples/torch.txt"
 
