@@ -21,7 +21,7 @@ fn misfit_line(file_name: Str, drawing: Drawing, misfit: Misfit) -> Text {
   problem = match misfit.reason {
     :too_many_colors(colors) =>
       "has {colors.size} {counted} ({color_list(colors)}), but a palette holds {colors_per_palette}"
-    :no_palette(colors) => "has colors ({color_list(colors)}) that no palette has room for"
+    :no_palette(colors) => "has {counted} ({color_list(colors)}) that no palette has room for"
     :unlike_pinned(first, tile) =>
       "isn't like square {drawing.name_of(first)}, but both are pinned to tile {tile}"
     :colors_in_tile_zero(colors) =>
