@@ -332,6 +332,8 @@ fn Demand.around_shared_colors(self, limit: PaletteCount) -> List<List<Palette>>
   colors = handheld.colors_in(@needs.flatten())
   var answers = List<List<Palette>>()
   for shared in up_to_two_of(colors) {
+    invariant every palettes in answers { @is_met_by(palettes) and palettes.size <= limit }
+
     // A color that's shared would be in its group twice, so it gets none.
     groups = colors.filter_map(color => Colors.of(shared + [color]))
     if groups.size <= limit and @needs.all(need => groups.any(group => holds(group, need))) {
