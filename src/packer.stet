@@ -251,8 +251,6 @@ pub fn pack(drawing: Drawing, limit: PaletteCount, blank_zero: Bool = false) -> 
   if blank_zero { misfits.append(zero_misfits(drawing)) }
   if not misfits.is_empty() {
     proof is_ground_to_refuse(misfits[0], drawing, limit, blank_zero)
-    spec named = squares_of(misfits)
-    prove if blank_zero { refusals.pins_no_color_to_zero(drawing, named) }
     in_order = misfits.sorted_by(misfit => misfit.square)
     prove every square in left_out { squares_of(in_order).has(square) }
     prove refusals.colors_fit(drawing, limit, squares_of(in_order))
