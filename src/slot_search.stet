@@ -322,26 +322,33 @@ fn up_to_two_of(colors: [u8]) -> List<List<u8>> {
   picks
 }
 
-// Each answer puts up to two shared colors first in every palette, and has a palette for each other
-// color. The search can miss these, when they only save a tile once every palette has changed.
+// A palette for each other color, with the shared ones first in all of them, if those will do.
+fn Demand.palettes_sharing(
+  self,
+  shared: [u8],
+  colors: [u8],
+  limit: PaletteCount,
+) -> List<Palette>? {
+  proved require shared.size <= 2
+  claim if result is some(palettes) { @is_met_by(palettes) and palettes.size <= limit }
+  claim never panics
+
+  // A color that's shared would be in its group twice, so it gets none.
+  groups = colors.filter_map(color => Colors.of(shared + [color]))
+  if groups.size > limit or not @needs.all(need => groups.any(group => holds(group, need))) {
+    return none
+  }
+
+  palettes_for(groups, limit)
+}
+
+// The search can miss these, since they may only save a tile once every palette has changed.
 fn Demand.around_shared_colors(self, limit: PaletteCount) -> List<List<Palette>> {
-  proved require @is_consistent()
   claim every palettes in result { @is_met_by(palettes) and palettes.size <= limit }
   claim never panics
 
   colors = handheld.colors_in(@needs.flatten())
-  var answers = List<List<Palette>>()
-  for shared in up_to_two_of(colors) {
-    invariant every palettes in answers { @is_met_by(palettes) and palettes.size <= limit }
-
-    // A color that's shared would be in its group twice, so it gets none.
-    groups = colors.filter_map(color => Colors.of(shared + [color]))
-    if groups.size <= limit and @needs.all(need => groups.any(group => holds(group, need))) {
-      answers.push(palettes_for(groups, limit))
-    }
-  }
-
-  answers
+  up_to_two_of(colors).filter_map(shared => @palettes_sharing(shared, colors, limit))
 }
 
 // Spare palettes can lead the search astray, so it's run with each lower limit too. Every answer
