@@ -53,6 +53,9 @@ checks the backgrounds.
     palette 0: . 1 2 3
     tile 0 is pinned, with palette 0 and 3 frames
 
+If a file is sent to standard output, the summary goes to standard error, or is left out if that leads
+to one of the files too.
+
 If `--out` is a folder, or is in one that's missing, nothing is written. If `pack` fails for another
 reason once it has saved a file, even in printing the summary, it says so:
 
@@ -127,8 +130,9 @@ step, and every other square is as it was drawn. Just the transparent pixels use
 
 `pack` only succeeds once it has saved the background at `--out`, and the frames at `--frames` if the
 drawing has any or that option is given. The program saves nothing else. It only prints the summary
-to standard output, or to standard error, once it has found that neither file goes there. The message
-of a `pack` that fails always goes to standard error.
+to standard output, or to standard error, once it has found that neither file goes there. That doesn't
+cover the message of a `pack` that fails. That it looks before it saves, and that the summary is
+printed at all, are only tested.
 
 **Fitting** (src/refusals.stet). `pack` never says that a drawing doesn't fit if all of these are true:
 - **Colors:** Some choice of palettes, no more than you allowed, holds each square's colors along with
