@@ -2,34 +2,10 @@
 // few tiles will do.
 
 import random
-import ./handheld { PaletteCount, Pixels, max_palettes }
+import ./handheld { PaletteCount, Pixels }
 import ./packer
-import ./sketches { Art, drawing_of, marks, mirrored, painted_shape, upside_down }
-
-// Paints each shape through a few of the palettes. The shapes come in runs that have the same ones,
-// as the scenery of one place does, so some palettes share many shapes and others few or none.
-fn painted(
-  edit rng: random.Rng,
-  shape_count: Int,
-  palettes: [List<u8>],
-  fewest_colors: Int,
-) -> List<Pixels> {
-  var squares = List<Pixels>(), theme = List<List<u8>>()
-  for shape in 0..shape_count {
-    if theme.is_empty() or rng.chance(0.3) {
-      theme = rng.sample(palettes, min(rng.between(1, 3), palettes.size))
-    }
-
-    slots = rng.sample([0, 1, 2], rng.between(fewest_colors, 3))
-    for colors in theme {
-      square = painted_shape(shape, slots.map(slot => colors[slot]))
-      squares.push([square, mirrored(square), upside_down(square)][rng.below(3)])
-    }
-  }
-
-  rng.shuffle(edit squares)
-  squares
-}
+import ./random_art { painted }
+import ./sketches { drawing_of, mirrored, painted_shape, upside_down }
 
 test "if the palettes share no color, it finds the slot orders that give each shape one tile" (
   seed: u64,
@@ -100,57 +76,4 @@ test "it takes no more tiles than a palette for each color beside the shared one
   if rng.chance(0.5) { rng.shuffle(edit squares) }
   expect packer.pack(drawing_of(squares), limit).tile_count()
     <= tiles_with_shared_first(squares, shared)
-}
-
-// Paints shapes through palettes that share colors, and returns how many of those there are too.
-// The pins may leave a gap for all of the other tiles, or some, or none.
-fn tangled_art(edit rng: random.Rng) -> (Art, Int) {
-  inks = List.filled_by(rng.between(4, 10), at => u8(at + 1))
-  var palettes = List<List<u8>>()
-  for _ in 0..rng.between(2, 6) { palettes.push(rng.sample(inks, 3)) }
-  shape_count = rng.between(3, 30)
-  var squares = painted(edit rng, shape_count, palettes, fewest_colors: 1)
-  if rng.chance(0.5) { squares.push(marks([])) }
-
-  var pins = List<(Int, Int)>()
-  for tile in rng.sample(List.filled_by(2 * squares.size, number => number), rng.below(4)) {
-    pins.push((squares.size, tile))
-    squares.push(if tile == 0 { marks([]) } else { squares[rng.below(squares.size)] })
-  }
-
-  (Art { columns: 1, squares, pins }, palettes.size)
-}
-
-test "allowing more palettes never costs a tile, and more are only used to save one" (
-  seed: u64,
-  blank_zero: Bool,
-) {
-  set_time_limit(120s)
-  var rng = random.new(seed)
-  (art, enough) = tangled_art(edit rng)
-  drawing = art.drawing()
-  var counts = List<(Int, Int)>()
-  for limit in 1..=max_palettes {
-    background = packer.pack(drawing, limit, blank_zero) catch packer.DoesNotFit(_) {
-      expect limit < enough and counts.is_empty()
-      continue
-    }
-
-    counts.push((background.tile_count(), background.palettes.size))
-  }
-
-  expect counts == counts.sorted().reversed()
-}
-
-test "the palettes that a gap saves never cost a tile" (seed: u64, blank_zero: Bool) {
-  set_time_limit(120s)
-  var rng = random.new(seed)
-  (art, _) = tangled_art(edit rng)
-
-  // The same squares, with their pins moved down so that they leave no gap above tile 0.
-  tiles = art.pins.map(((_, tile)) => tile).filter(tile => tile > 0)
-  lowered = art.pins.map(((square, tile)) => (square, tiles.count(other => other <= tile)))
-  fewest = packer.pack(Art { ..art, pins: lowered }.drawing(), 8, blank_zero).tile_count()
-  expect packer.pack(art.drawing(), 8, blank_zero).tile_count()
-    == max(fewest, (tiles.max() else 0) + 1)
 }
