@@ -6,7 +6,9 @@ import crc
 import random
 import ./handheld { PaletteCount }
 import ./packer
-import ./random_art { any_art, as_far_as_it_fits }
+import ./random_art { any_art, as_far_as_it_fits, tangled_art }
+import ./report
+import ./sketches { Art, drawing_of, painted_shape }
 
 // The tiles, palettes and checksum of each drawing below.
 const recorded_files: List<(Int, Int, u32)> = [
@@ -60,5 +62,77 @@ test "drawings pack to the bytes that were recorded" {
     background = packer.pack(as_far_as_it_fits(any_art(edit rng, limit), limit).drawing(), limit)
     checksum = crc.crc32(0, background.encode())
     expect (background.tile_count(), background.palettes.size, checksum) == recorded
+  }
+}
+
+// The checksum of the file, or of the list of squares that don't fit.
+fn checksum_of_answer(art: Art, limit: PaletteCount, blank_zero: Bool) -> u32 {
+  drawing = art.drawing()
+  background = packer.pack(drawing, limit, blank_zero) catch packer.DoesNotFit(why) {
+    return crc.crc32(0, report.misfits("art", drawing, why.misfits))
+  }
+
+  crc.crc32(0, background.encode())
+}
+
+// Adds this many shapes to a tangled drawing, and packs it in several ways.
+fn tangled_answers(seed: Int, added_shapes: Int) -> u32 {
+  var rng = random.new(u64(seed)), checksums = List<u8>()
+  (tangled, enough) = tangled_art(edit rng)
+  added = List.filled_by(added_shapes, at => painted_shape(100 + at, [1]))
+  art = Art { ..tangled, squares: tangled.squares + added }
+  for limit in [enough, 8] {
+    for blank_zero in [false, true] {
+      checksums.put_le32(checksum_of_answer(art, PaletteCount(limit), blank_zero))
+    }
+  }
+
+  crc.crc32(0, checksums)
+}
+
+// The first seven seeds have palettes that tie, and the rest come near to 1,024 tiles or pass it.
+test tangled_answers {
+  2, 0     => 0x0af6c1a0
+  13, 0    => 0x392cd76b
+  18, 0    => 0xb4fb6835
+  21, 0    => 0x60a754d2
+  37, 0    => 0xe86b3642
+  39, 0    => 0x919faf51
+  58, 0    => 0xe21dfdd8
+  0, 1010  => 0x9fa33c82
+  3, 1010  => 0x4abb00f5
+  18, 1010 => 0x074e1419
+  0, 1020  => 0x48311789
+  1, 1020  => 0x931a32f8
+  2, 1020  => 0x10f68d2c
+}
+
+// Another answer with as many tiles would have square 17 named.
+test "of the search's answers that tie in tiles, the one with fewest palettes names the misfits" {
+  painted: List<(Int, List<u8>)> = [
+    (3, [1, 4, 7]),
+    (6, [1, 4]),
+    (0, [4, 7, 1]),
+    (6, [6, 1]),
+    (0, [3]),
+    (0, [5, 7, 6]),
+    (0, [4]),
+    (0, [3, 1, 7]),
+    (2, [7, 3]),
+    (0, [7, 4, 1]),
+    (1, [3, 7, 1]),
+    (0, [1, 7]),
+    (0, [1, 7, 4]),
+    (0, [5, 1]),
+    (5, [6, 1, 4]),
+    (2, [7, 5]),
+    (0, [1, 5]),
+    (1, [7, 5, 6]),
+  ]
+
+  squares = painted.map(((shape, colors)) => painted_shape(shape, colors))
+    + List.filled_by(3 * 1015, at => painted_shape(100 + at % 1015, [1]))
+  expect packer.pack(drawing_of(squares), 8) fails packer.DoesNotFit {
+    misfits: [packer.Misfit { square: 16, reason: :no_tile }],
   }
 }
