@@ -1,26 +1,13 @@
+import ./palette_model { FewPalettes, can_fit }
+
 fn holds_all(groups: [Colors], needs: [Colors]) -> Bool {
   needs.all(need => groups.any(group => need.all(color => group.has(color))))
 }
-
-// The model tries every way to deal the needs out to the palettes. It calls nothing of the code's.
-fn can_deal(needs: [Colors], palettes: [Set<u8>]) -> Bool {
-  need = needs.first() else return true
-  for at in 0..palettes.size {
-    var dealt = palettes.list()
-    dealt[at].extend(need)
-    if dealt[at].size <= 3 and can_deal(needs[1..], dealt) { return true }
-  }
-
-  false
-}
-
-fn can_fit(needs: [Colors], count: Int) -> Bool { can_deal(needs, List.filled(count, Set<u8>())) }
 
 // With so few colors, needs often overlap.
 type FewColors = u8 where 1 <= it <= 7
 type Need = one(FewColors) | two(FewColors, FewColors) | three(FewColors, FewColors, FewColors)
 type FewNeeds = List<Need> where it.size <= 9
-type FewPalettes = Int where 1 <= it <= 4
 
 fn Need.colors(self) -> Colors {
   match self {
@@ -34,7 +21,7 @@ test "it keeps what the model can fit, in as few groups" (drawn: FewNeeds, limit
   needs = drawn.map(need => need.colors())
   groups = choose(needs, limit)
 
-  var kept = List<Colors>()
+  var kept = List<List<u8>>()
   for need in needs {
     fits = can_fit(kept + [need], limit)
     expect holds_all(groups, [need]) == fits

@@ -1,6 +1,7 @@
 import ./animation
 import ./handheld { Pixels }
 import ./legacy { Legacy }
+import ./palette_model { FewPalettes, can_fit }
 import ./sketches {
   Art, FewRows, FrameSketches, Sketch, Sketches, art_from, drawing_of, expect_rules_kept, marks,
   mirrored, map_entries, numbered_shape, painted_shape,
@@ -229,21 +230,6 @@ test "frames' colors count for each square with their pin, in naming misfits" {
   }
 }
 
-// The model tries every way to put each need in a palette.
-fn could_hold(needs: [Set<u8>], palettes: [Set<u8>]) -> Bool {
-  need = needs.first() else return true
-  if palettes.any(palette => palette.has_all(need)) { return could_hold(needs[1..], palettes) }
-  for at, palette in palettes {
-    var grown = palettes.list()
-    grown[at] = palette.union(need)
-    if grown[at].size <= 3 and could_hold(needs[1..], grown) { return true }
-  }
-
-  false
-}
-
-type FewPalettes = Int where 1 <= it <= 4
-
 test "a drawing is refused just when no palettes hold its colors along with its frames'" (
   sketches: Sketches,
   frames: FrameSketches,
@@ -254,7 +240,7 @@ test "a drawing is refused just when no palettes hold its colors along with its 
     Set.of(art.frames_of(square).flat_map(frame => frame.filter(color => color != 0)))
   })
 
-  fits = could_hold(needs, List.filled(limit, Set<u8>()))
+  fits = can_fit(needs.map(need => need.keys()), limit)
   background = pack(art.drawing(), limit) catch DoesNotFit(_) {
     expect not fits
     return
