@@ -1,7 +1,7 @@
 import ./handheld { PaletteCount }
 import ./legacy { Legacy }
 import ./packer
-import ./sketches { Art, FewRows, FrameSketches, Sketches, art_from, marks }
+import ./sketches { Art, FewRows, FrameSketches, Sketches, art_from, blank_square, marks }
 
 // Returns the background's file and the frames'.
 fn files_for(art: Art, limit: PaletteCount = 8) -> (List<u8>, List<u8>) {
@@ -18,7 +18,7 @@ test "each part of the frames file is where FORMAT.md puts it" {
     columns: 3,
     squares: [marks([7]), marks([7, 8]), marks([8])],
     pins: [(0, 0x102), (1, 3), (2, 4)],
-    frames: [(0x102, marks([9])), (3, marks([])), (0x102, marks([0, 8]))],
+    frames: [(0x102, marks([9])), (3, blank_square), (0x102, marks([0, 8]))],
   })
 
   expect file[12..16] == [0, 7, 8, 9]
@@ -72,7 +72,7 @@ test "each tile wraps around at its own count, up to 255 frames" {
   long = List.filled_by(254, frame => (1023, sketches.painted_shape(frame + 1, [1, 2])))
   art = Art {
     columns: 3,
-    squares: [marks([]), marks([5]), marks([5])],
+    squares: [blank_square, marks([5]), marks([5])],
     pins: [(0, 1023), (1, 0)],
     frames: long + [(0, marks([0, 6]))],
   }

@@ -1,7 +1,7 @@
 import ./file_spec
 import ./packer
 import ./rules
-import ./sketches { Art, drawing_of, marks, mirrored, upside_down }
+import ./sketches { Art, blank_square, drawing_of, marks, mirrored, upside_down }
 
 test "a file is judged against the drawing" {
   drawing = drawing_of([marks([1]), marks([2])])
@@ -37,7 +37,7 @@ fn is_said_to_match(drawing: Drawing, file: [u8]) -> Bool {
 
 test "with any one bit changed, a file only matches if it still shows the drawing" {
   hook = marks([1, 2, 2, 3])
-  squares = [hook, mirrored(hook), upside_down(hook), marks([4]), marks([]), marks([5, 6, 6, 7])]
+  squares = [hook, mirrored(hook), upside_down(hook), marks([4]), blank_square, marks([5, 6, 6, 7])]
   drawing = Art { columns: 2, squares, pins: [] }.drawing()
   file = packer.pack(drawing, 8).encode()
   expect is_said_to_match(drawing, file)

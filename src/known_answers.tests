@@ -4,8 +4,8 @@
 import random
 import ./handheld { PaletteCount, Pixels }
 import ./packer
-import ./random_art { painted }
-import ./sketches { drawing_of, mirrored, painted_shape, upside_down }
+import ./random_art { maybe_flipped, painted }
+import ./sketches { drawing_of, flips_of, painted_shape }
 
 test "if the palettes share no color, it finds the slot orders that give each shape one tile" (
   seed: u64,
@@ -31,7 +31,7 @@ fn tiles_with_shared_first(squares: [Pixels], shared: [u8]) -> Int {
       if square[at] == 0 { 0 } else { u8(1 + (shared.find(square[at]) else 2)) }
     })
 
-    [tile, mirrored(tile), upside_down(tile), mirrored(upside_down(tile))].sorted()[0]
+    flips_of(tile).sorted()[0]
   })
 
   Set.of(tiles).size
@@ -69,7 +69,7 @@ test "it takes no more tiles than a palette for each color beside the shared one
         painted_shape(shape, colors)
       }
 
-      squares.push([square, mirrored(square), upside_down(square)][rng.below(3)])
+      squares.push(maybe_flipped(edit rng, square))
     }
   }
 

@@ -6,7 +6,7 @@ import server/scenarios {
 }
 import ./handheld { Pixels }
 import ./legacy { Legacy }
-import ./sketches { Art, marks, mirrored, numbered_shape, strip_of, text_of }
+import ./sketches { Art, blank_square, marks, mirrored, numbered_shape, strip_of, text_of }
 
 // Runs a test's commands on a machine that has a drawing, and a file from an earlier run.
 fn with_tool(scene: fn()) {
@@ -120,7 +120,7 @@ test "whatever fails, the file is the old one or the new one" with scenarios {
 
 test "pack writes nothing if the old unpacker doesn't show the drawing" with scenarios {
   with_tool(() => {
-    Legacy.unpack.answer_next(a_blank_square())
+    Legacy.unpack.answer_next(one_unpacked_square())
     expect run_command("pack art -o art.bg") == CommandResult {
       exit_code: 3,
       stderr: "art: nothing was written, since the packed file has the wrong size. This is a bug\n",
@@ -130,7 +130,7 @@ test "pack writes nothing if the old unpacker doesn't show the drawing" with sce
   })
 }
 
-fn a_blank_square() -> legacy.Unpacked {
+fn one_unpacked_square() -> legacy.Unpacked {
   legacy.Unpacked {
     columns: 1,
     rows: 1,
@@ -276,7 +276,7 @@ test "only an animated square is said to have too many colors with its frames" w
 test "a square that lacks a palette isn't said to have its frames' colors" with scenarios {
   with_tool(() => {
     bars = handheld.pixels_by(at => u8(at % 8 % 3 + 1))
-    write_file("art", text_of([bars, bars, nothing], [(2, 5)]) + strip_of([(5, [9; 64])]))
+    write_file("art", text_of([bars, bars, blank_square], [(2, 5)]) + strip_of([(5, [9; 64])]))
     expect run_command("pack art -o a.bg --frames a.fr -p 1") == CommandResult {
       exit_code: 1,
       stderr: """
@@ -518,11 +518,9 @@ test "whatever fails, pack says which files it has replaced" with scenarios {
   })
 }
 
-const nothing = marks([])
-
 test "--blank-zero puts the blank tile first, and stores its squares as zeros" with scenarios {
   with_tool(() => {
-    write_file("art", text_of([wall, nothing]))
+    write_file("art", text_of([wall, blank_square]))
     header = concat(["HBG1", [2, 0, 1, 0, 2, 0, 1, 0], [0, 4, 0, 0]])
     (blank, solid) = (List.filled(16, u8(0)), List.filled(16, u8(0x55)))
     packed = CommandResult {
@@ -539,7 +537,7 @@ test "--blank-zero puts the blank tile first, and stores its squares as zeros" w
 test "--blank-zero still shares flipped tiles, and show is as it was" with scenarios {
   with_tool(() => {
     slope = handheld.pixels_by(at => if at % 8 <= at / 8 { 4 } else { 0 })
-    squares = [slope, nothing, mirrored(slope), wall, nothing, wall]
+    squares = [slope, blank_square, mirrored(slope), wall, blank_square, wall]
     write_file("art", Art { columns: 3, squares, pins: [] }.text())
     expect run_command("pack art -o a.bg --blank-zero") == CommandResult {
       stdout: "6 squares in 3 tiles and 1 palette, 76 bytes\npalette 0: . 4 . .\n",
@@ -557,7 +555,7 @@ test "the blank tile is counted once, with no transparent square or nothing else
       stdout: "2 squares in 2 tiles and 1 palette, 52 bytes\npalette 0: . 4 . .\n",
     }
 
-    write_file("art", text_of([nothing, nothing]))
+    write_file("art", text_of([blank_square, blank_square]))
     expect run_command("pack art -o a.bg --blank-zero") == CommandResult {
       stdout: "2 squares in 1 tile and 1 palette, 36 bytes\npalette 0: . . . .\n",
     }
@@ -599,15 +597,15 @@ test "what doesn't fit with --blank-zero is named, and the files are left alone"
     write_file("art.fr", "earlier")
     cases: List<(Text, Text)> = [
       (
-        text_of([nothing, marks([1, 2, 3, 4])]),
+        text_of([blank_square, marks([1, 2, 3, 4])]),
         "1,0 has 4 colors (1 2 3 4), but a palette holds 3",
       ),
       (
-        text_of(List.filled_by(1024, numbered_shape) + [nothing]),
+        text_of(List.filled_by(1024, numbered_shape) + [blank_square]),
         "1023,0 needs a tile, but all 1,024 are taken",
       ),
       (
-        text_of([wall, nothing], [(1, 0)]) + strip_of([(0, flare)]),
+        text_of([wall, blank_square], [(1, 0)]) + strip_of([(0, flare)]),
         "1,0 has colors with its frames (1 2), so it can't be pinned to tile 0 with --blank-zero",
       ),
     ]

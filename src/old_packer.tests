@@ -6,7 +6,9 @@ import ./handheld { PaletteCount, max_tiles }
 import ./legacy { Legacy }
 import ./packer
 import ./random_art { any_art, as_far_as_it_fits }
-import ./sketches { Art, expect_rules_kept, map_entries, marks, numbered_shape, painted_shape }
+import ./sketches {
+  Art, blank_square, expect_rules_kept, map_entries, marks, numbered_shape, painted_shape,
+}
 
 // A high pin leaves a gap, which could hide extra tiles from the count in the header.
 fn numbers_used(file: [u8], art: Art) -> Set<Int> {
@@ -81,7 +83,7 @@ test "it packs a full drawing that needs the old packer's palettes" {
 
 test "it fills more of a gap than the old packer does, to save a palette" {
   squares = List.filled_by(3, at => painted_shape(at + 1, [u8(at + 1)]))
-    + [marks([4, 5, 1]), marks([6, 2, 3]), painted_shape(1, [4]), marks([])]
+    + [marks([4, 5, 1]), marks([6, 2, 3]), painted_shape(1, [4]), blank_square]
   art = Art { columns: 1, squares, pins: [(6, 100)] }
   (old_file, new_file) = (legacy.pack(art.drawing(), 8), packer.pack(art.drawing(), 8).encode())
   expect (numbers_used(old_file, art).size, Legacy.unpack(old_file).palette_count) == (5, 3)

@@ -3,8 +3,8 @@ import ./handheld { Pixels }
 import ./legacy { Legacy }
 import ./palette_model { FewPalettes, can_fit }
 import ./sketches {
-  Art, FewRows, FrameSketches, Sketch, Sketches, art_from, drawing_of, expect_rules_kept, marks,
-  mirrored, map_entries, numbered_shape, painted_shape,
+  Art, FewRows, FrameSketches, Sketch, Sketches, art_from, blank_square, drawing_of,
+  expect_rules_kept, map_entries, marks, mirrored, numbered_shape, painted_shape,
 }
 
 test "a packed file keeps the spec's rules" (
@@ -139,7 +139,7 @@ test "it fits colors that the old packer can't" {
 }
 
 test "a drawing with no colors has one tile and one palette" {
-  background = pack(drawing_of([marks([]), marks([])]), 8)
+  background = pack(drawing_of([blank_square, blank_square]), 8)
   expect background.tile_count() == 1 and background.palettes == [[0, 0, 0, 0]]
 }
 
@@ -215,7 +215,15 @@ test "a pinned square passes over a palette that lacks its frames' colors" {
 test "frames' colors count for each square with their pin, in naming misfits" {
   art = Art {
     columns: 7,
-    squares: [marks([7]), marks([7]), marks([]), marks([]), marks([]), marks([5]), marks([5])],
+    squares: [
+      marks([7]),
+      marks([7]),
+      blank_square,
+      blank_square,
+      blank_square,
+      marks([5]),
+      marks([5]),
+    ],
     pins: [(2, 0), (3, 0), (4, 0), (5, 1), (6, 1)],
     frames: [(0, marks([3, 2])), (1, marks([4, 6])), (0, marks([1])), (1, marks([2]))],
   }
@@ -254,7 +262,7 @@ test "a drawing is refused just when no palettes hold its colors along with its 
 }
 
 test "with blank_zero, each square that pins a color to tile 0 is reported, with the other misfits" {
-  squares = [marks([2, 1]), marks([1, 2, 3, 4]), marks([2, 1]), marks([]), marks([1])]
+  squares = [marks([2, 1]), marks([1, 2, 3, 4]), marks([2, 1]), blank_square, marks([1])]
   drawing = drawing_of(squares, [(3, 0), (2, 0), (0, 0), (4, 1)])
   expect pack(drawing, 8, blank_zero: true) fails DoesNotFit {
     misfits: [
@@ -267,7 +275,12 @@ test "with blank_zero, each square that pins a color to tile 0 is reported, with
 }
 
 test "with blank_zero, tile 0 can only have frames that are transparent too" {
-  art = Art { columns: 2, squares: [[1; 64], marks([])], pins: [(1, 0)], frames: [(0, marks([]))] }
+  art = Art {
+    columns: 2,
+    squares: [[1; 64], blank_square],
+    pins: [(1, 0)],
+    frames: [(0, blank_square)],
+  }
 
   expect map_entries(pack(art.drawing(), 8, blank_zero: true).encode(), art) == [1, 0]
   expect pack(
@@ -278,7 +291,7 @@ test "with blank_zero, tile 0 can only have frames that are transparent too" {
 }
 
 test "with blank_zero, a palette is spent if the blank tile leaves too few numbers below a pin" {
-  drawing = drawing_of([[2; 64], [3; 64], marks([])], [(2, 2)])
+  drawing = drawing_of([[2; 64], [3; 64], blank_square], [(2, 2)])
   (plain, zeroed) = (pack(drawing, 2), pack(drawing, 2, blank_zero: true))
   expect (plain.tile_count(), plain.palettes.size) == (3, 1)
   expect (zeroed.tile_count(), zeroed.palettes.size) == (3, 2)
@@ -293,7 +306,7 @@ fn renumbered(entries: [Int], art: Art) -> List<Int> {
   for square, entry in entries {
     if pins.has(square) {
       changed.push(entry)
-    } else if art.squares[square] == marks([]) and not pins.values().has(0) {
+    } else if art.squares[square] == blank_square and not pins.values().has(0) {
       changed.push(0)
     } else {
       changed.push(entry / 0x400 * 0x400 + numbers.get_or_insert(entry % 0x400, free[numbers.size]))
@@ -322,7 +335,7 @@ test "blank_zero renumbers the tiles, and zeros then show nothing at any step" (
   }
 
   if art.pins.any(((square, tile)) => {
-    tile == 0 and art.frames_of(square).any(frame => frame != marks([]))
+    tile == 0 and art.frames_of(square).any(frame => frame != blank_square)
   }) {
     expect pack(drawing, limit, blank_zero: true) fails DoesNotFit { .. }
     return

@@ -4,7 +4,7 @@
 import random
 import ./handheld { PaletteCount, Pixels, max_tiles }
 import ./legacy
-import ./sketches { Art, marks, mirrored, painted_shape, upside_down }
+import ./sketches { Art, blank_square, marks, mirrored, painted_shape, upside_down }
 
 // A tile of one to three slots, which it uses in any order. Some are flips of themselves, apart
 // from their slots.
@@ -68,6 +68,10 @@ pub fn as_far_as_it_fits(art: Art, limit: PaletteCount) -> Art {
   art
 }
 
+pub fn maybe_flipped(edit rng: random.Rng, square: Pixels) -> Pixels {
+  [square, mirrored(square), upside_down(square)][rng.below(3)]
+}
+
 // Paints each shape through a few of the palettes. The shapes come in runs that have the same ones,
 // as the scenery of one place does, so some palettes share many shapes and others few or none.
 pub fn painted(
@@ -85,7 +89,7 @@ pub fn painted(
     slots = rng.sample([0, 1, 2], rng.between(fewest_colors, 3))
     for colors in theme {
       square = painted_shape(shape, slots.map(slot => colors[slot]))
-      squares.push([square, mirrored(square), upside_down(square)][rng.below(3)])
+      squares.push(maybe_flipped(edit rng, square))
     }
   }
 
@@ -101,12 +105,12 @@ pub fn tangled_art(edit rng: random.Rng) -> (Art, Int) {
   for _ in 0..rng.between(2, 6) { palettes.push(rng.sample(inks, 3)) }
   shape_count = rng.between(3, 30)
   var squares = painted(edit rng, shape_count, palettes, fewest_colors: 1)
-  if rng.chance(0.5) { squares.push(marks([])) }
+  if rng.chance(0.5) { squares.push(blank_square) }
 
   var pins = List<(Int, Int)>()
   for tile in rng.sample(List.filled_by(2 * squares.size, number => number), rng.below(4)) {
     pins.push((squares.size, tile))
-    squares.push(if tile == 0 { marks([]) } else { squares[rng.below(squares.size)] })
+    squares.push(if tile == 0 { blank_square } else { squares[rng.below(squares.size)] })
   }
 
   (Art { columns: 1, squares, pins }, palettes.size)

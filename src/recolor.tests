@@ -1,4 +1,4 @@
-import ./sketches { Sketch, drawing_of, marks, mirrored, upside_down }
+import ./sketches { Sketch, drawing_of, flips_of, marks }
 import ./handheld { Pixels, colors_in }
 
 // The model tries every palette for every square, and counts the tiles that differ under any flip.
@@ -9,8 +9,7 @@ fn fewest_tiles(squares: [Pixels], palettes: [Palette], tiles: [Pixels] = []) ->
       var slots = List<u8>()
       for color in square { slots.push(u8(try palette.find(color))) }
       tile = marks(slots)
-      flips = [tile, mirrored(tile), upside_down(tile), mirrored(upside_down(tile))]
-      is_known = flips.any(flip => tiles.has(flip))
+      is_known = flips_of(tile).any(flip => tiles.has(flip))
       fewest_tiles(squares[1..], palettes, if is_known { tiles.list() } else { tiles + [tile] })
     })
     .min()

@@ -7,12 +7,20 @@ import ./legacy { Legacy }
 // A square that begins with these colors, and is otherwise transparent.
 pub fn marks(colors: [u8]) -> Pixels { handheld.pixels_by(at => colors.get(at) else 0) }
 
+// A square that's wholly transparent.
+pub const blank_square: Pixels = [0; 64]
+
 pub fn mirrored(pixels: Pixels) -> Pixels {
   handheld.pixels_by(at => pixels[at / 8 * 8 + 7 - at % 8])
 }
 
 pub fn upside_down(pixels: Pixels) -> Pixels {
   handheld.pixels_by(at => pixels[(7 - at / 8) * 8 + at % 8])
+}
+
+// The square as it is, and flipped in each of the three ways.
+pub fn flips_of(pixels: Pixels) -> List<Pixels> {
+  [pixels, mirrored(pixels), upside_down(pixels), mirrored(upside_down(pixels))]
 }
 
 // A different shape for each number below 65,536, in color 1. None is a flip of another, since only

@@ -1,6 +1,8 @@
 import ./handheld { Pixels }
 import ./legacy { Legacy }
-import ./sketches { drawing_of, marks, mirrored, numbered_shape, upside_down }
+import ./sketches {
+  blank_square, drawing_of, flips_of, marks, mirrored, numbered_shape, upside_down,
+}
 
 // Assembles squares that all use one palette, and checks the result with the old unpacker.
 fn assembled(squares: [Pixels], pins: [(Int, Int)] = [], blank_zero: Bool = false) -> Background {
@@ -15,8 +17,7 @@ fn Background.numbers(self) -> List<Int> { @map.map(placement => placement.tile)
 
 test "a square and its three flips share a tile" (tile: Tile) {
   square = marks(tile.map(slot => u8(slot)))
-  flips = [square, mirrored(square), upside_down(square), mirrored(upside_down(square))]
-  expect assembled(flips).tile_count() == 1
+  expect assembled(flips_of(square)).tile_count() == 1
 }
 
 test "a pinned tile isn't shared with a square like it, or with another pin" {
@@ -51,23 +52,24 @@ test "a pin takes up a number, and is never blamed" {
   expect assembled(squares, [(1024, 9)]) fails OutOfTiles { squares: [1023] }
 }
 
-const empty = marks([])
-
 test "with blank_zero, transparent squares have tile 0, and the others are numbered from 1" {
   (flag, dot) = (marks([1, 2]), marks([3]))
-  expect assembled([flag, empty, dot, mirrored(flag), empty], blank_zero: true).numbers()
+  expect assembled([flag, blank_square, dot, mirrored(flag), blank_square], blank_zero: true)
+      .numbers()
     == [1, 0, 2, 1, 0]
   expect assembled([flag, dot, dot], [(1, 1)], blank_zero: true).numbers() == [2, 1, 3]
 }
 
 test "with blank_zero, a pinned transparent square keeps its number to itself" {
   dot = marks([3])
-  expect assembled([dot, empty, empty], [(1, 5)], blank_zero: true).numbers() == [1, 5, 0]
-  expect assembled([dot, empty, empty], [(1, 0)], blank_zero: true).numbers() == [1, 0, 2]
+  expect assembled([dot, blank_square, blank_square], [(1, 5)], blank_zero: true).numbers()
+    == [1, 5, 0]
+  expect assembled([dot, blank_square, blank_square], [(1, 0)], blank_zero: true).numbers()
+    == [1, 0, 2]
 }
 
 test "the blank tile is one of the 1,024, whether or not a square shows it" {
-  blanks = List.filled(each(0, 1), empty)
+  blanks = List.filled(each(0, 1), blank_square)
   expect assembled(List.filled_by(1023, numbered_shape) + blanks, blank_zero: true).tile_count()
     == 1024
   expect assembled(
@@ -77,13 +79,13 @@ test "the blank tile is one of the 1,024, whether or not a square shows it" {
 }
 
 test "only blank_zero spares a transparent square whose tile is the least used" {
-  squares = List.filled_by(2048, at => numbered_shape(at % 1024)) + [empty]
+  squares = List.filled_by(2048, at => numbered_shape(at % 1024)) + [blank_square]
   expect assembled(squares) fails OutOfTiles { squares: [2048] }
   expect assembled(squares, blank_zero: true) fails OutOfTiles { squares: [1023, 2047] }
 }
 
 test "a transparent square is spared if tile 0 is pinned, unless every number is" {
-  squares = [empty].list() + List.filled_by(1023, numbered_shape) + [empty]
+  squares = [blank_square].list() + List.filled_by(1023, numbered_shape) + [blank_square]
   expect assembled(squares, [(0, 0)], blank_zero: true) fails OutOfTiles { squares: [1023] }
 
   pins = List.filled_by(1024, at => (at, at))
@@ -92,7 +94,7 @@ test "a transparent square is spared if tile 0 is pinned, unless every number is
 }
 
 test "if every other number is pinned, tile 0 is only for transparent squares" {
-  squares = List.filled_by(1023, numbered_shape) + [empty]
+  squares = List.filled_by(1023, numbered_shape) + [blank_square]
   pins = List.filled_by(1023, at => (at, at + 1))
   expect assembled(squares, pins, blank_zero: true).numbers()[1023] == 0
   expect assembled(squares + [marks([2])], pins, blank_zero: true) fails OutOfTiles {
