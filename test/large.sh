@@ -1,6 +1,7 @@
 #!/bin/sh
 # Runs the built program, $PROGRAM, on drawings that fill the handheld.
 set -eu
+. "$(dirname "$0")/helpers.sh"
 
 # Draws COLUMNS by ROWS squares. They go through SHAPES shapes, and then again in the next of eight
 # sets of colors, mirrored in every other set.
@@ -34,16 +35,12 @@ grep -Eq '^new +500 +8 +139,114 +matches the drawing$' out
 
 # With one shape too many, just the squares of the rarest one are blamed.
 draw 256 256 1025 > crowded.txt
-code=0
-"$PROGRAM" pack crowded.txt -o crowded.bg 2> err || code=$?
-test "$code" -eq 1
+exits_with 1 pack crowded.txt -o crowded.bg 2> err
 test "$(grep -c 'needs a tile' err)" -eq 63
 test ! -e crowded.bg
 
 # A blank tile 0 leaves no room for the last of 1,024 shapes, but does for 1,023.
-code=0
-"$PROGRAM" pack wide.txt -o zero.bg --blank-zero 2> err || code=$?
-test "$code" -eq 1
+exits_with 1 pack wide.txt -o zero.bg --blank-zero 2> err
 test "$(grep -c 'needs a tile' err)" -eq 63
 test ! -e zero.bg
 

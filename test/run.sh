@@ -1,6 +1,7 @@
 #!/bin/sh
 # Runs the built program, $PROGRAM, on real files. It starts in an empty folder.
 set -eu
+. "$(dirname "$0")/helpers.sh"
 
 for _ in 1 2 3 4 5 6 7 8; do echo '1 2 . . . . . . . . . . . . 2 1'; done > flags.txt
 "$PROGRAM" pack flags.txt -o flags.bg > out
@@ -8,9 +9,7 @@ grep -qx '2 squares in 1 tile and 1 palette, 36 bytes' out
 test "$(wc -c < flags.bg)" -eq 36
 
 sed 's/^1 2 \. \./1 2 3 4/' flags.txt > gaudy.txt
-code=0
-"$PROGRAM" pack gaudy.txt -o gaudy.bg 2> err || code=$?
-test "$code" -eq 1
+exits_with 1 pack gaudy.txt -o gaudy.bg 2> err
 grep -q '^gaudy.txt:1: square 0,0 has 4 colors' err
 test ! -e gaudy.bg
 
@@ -55,9 +54,7 @@ cmp out summary
 
 # The two files can't be one, by any name, whether or not it exists yet.
 refuses() {
-  code=0
-  "$PROGRAM" pack waving.txt -o "$1" --frames "$2" > out 2> err || code=$?
-  test "$code" -eq 2
+  exits_with 2 pack waving.txt -o "$1" --frames "$2" > out 2> err
   grep -q 'name the same file' err
   test ! -s out
   test ! -e new
@@ -77,11 +74,7 @@ refuses dangling new
 cmp waving.fr new
 
 # The frames are left alone if --out is a folder or is in a missing one, even by way of a link.
-fails_to_save() {
-  code=0
-  "$PROGRAM" pack waving.txt -o "$1" --frames kept.fr 2> err || code=$?
-  test "$code" -eq 2
-}
+fails_to_save() { exits_with 2 pack waving.txt -o "$1" --frames kept.fr 2> err; }
 
 echo earlier > kept.fr
 mkdir folder
