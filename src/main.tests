@@ -1,7 +1,8 @@
 // These tests run the real main on a simulated machine, with the real C code.
+
 import crc
 import server/scenarios {
-  CommandResult, check_all_or_nothing, read_file, read_file_bytes, main_host, run_command,
+  CommandResult, check_all_or_nothing, main_host, read_file, read_file_bytes, run_command,
   set_disk_fault, start_command, write_file,
 }
 import ./handheld { Pixels }
@@ -9,11 +10,36 @@ import ./legacy { Legacy }
 import ./sketches { Art, blank_square, marks, mirrored, numbered_shape, strip_of, text_of }
 
 // Runs a test's commands on a machine that has a drawing, and a file from an earlier run.
-fn with_tool(scene: fn()) {
+pub fn with_tool(scene: fn()) {
   flag = marks([1, 2])
   art = text_of([flag, mirrored(flag), marks([3, 4, 5]), flag], [(3, 0)])
   scenarios.run(main, autostart: false, files: [("art", art), ("art.bg", "earlier")], scene)
 }
+
+pub fn refused(message: Str) -> CommandResult {
+  CommandResult { exit_code: 2, stderr: "{message}\n" }
+}
+
+pub fn shown(squares: [Pixels]) -> CommandResult {
+  CommandResult { stdout: text_of(squares).replace("0", ".").replace(" \n", "\n") }
+}
+
+// A square that's drawn as rows of digits and dots.
+fn picture(rows: Str) -> Pixels {
+  marks(rows.bytes.filter(c => c != ' ').map(c => if c == '.' { 0 } else { c - '0' }))
+}
+
+pub const wall: Pixels = [4; 64]
+pub const flame = picture("........ ...1.... ...11... ..111... ..1111.. .111111. .111111. ..1111..")
+pub const flare = picture("....1... ....1... ...11... ...111.. ..1121.. .112211. .112211. ..1111..")
+pub const ember = picture("........ ........ ..2..... ..22.... ..232... .22332.. .233332. ..2222..")
+
+pub fn torch_by_a_wall() -> Text {
+  strip_of([(0, flare)]) + text_of([flame, wall], [(0, 0)]) + strip_of([(0, ember)])
+}
+
+// It has two flames, and the first is pinned to tile 0, with `flare` and `ember` as its frames.
+pub const torches: [u8] = embed "../examples/torch.txt"
 
 test "pack writes the file and says what's in it" with scenarios {
   with_tool(() => {
@@ -96,8 +122,6 @@ test "a misfit is named by its column and row, and the line where it begins" wit
   })
 }
 
-fn refused(message: Str) -> CommandResult { CommandResult { exit_code: 2, stderr: "{message}\n" } }
-
 test "bad input exits with 2" with scenarios {
   with_tool(() => {
     expect run_command("pack lost -o art.bg") == refused("lost: no such file or folder")
@@ -140,75 +164,6 @@ fn one_unpacked_square() -> legacy.Unpacked {
   }
 }
 
-test "compare sets the two packers side by side" with scenarios {
-  with_tool(() => {
-    expect run_command("compare art") == CommandResult {
-      stdout: """
-        packer  tiles  palettes  bytes  result
-        old         4         2     92  matches the drawing
-        new         3         2     76  matches the drawing
-
-        """,
-    }
-  })
-}
-
-test "compare only fails for want of room if the new packer does" with scenarios {
-  with_tool(() => {
-    write_file("art", text_of([marks([1]), marks([2]), marks([1, 3, 4]), marks([2, 5, 6])]))
-    expect run_command("compare art -p 2") == CommandResult {
-      stdout: """
-        packer  tiles  palettes  bytes  result
-        old         -         -      -  stopped at square 3,0: out of palettes
-        new         2         2     60  matches the drawing
-
-        """,
-    }
-
-    write_file("art", text_of([marks([1, 2, 3, 4])]))
-    expect run_command("compare art") == CommandResult {
-      exit_code: 1,
-      stdout: """
-        packer  tiles  palettes  bytes  result
-        old         -         -      -  stopped at square 0,0: too many colors
-        new         -         -      -  doesn't fit
-
-        """,
-      stderr: """
-        art:1: square 0,0 has 4 colors (1 2 3 4), but a palette holds 3
-        art: 1 square doesn't fit
-
-        """,
-    }
-  })
-}
-
-test "compare exits with 3 if a file isn't the drawing" with scenarios {
-  with_tool(() => {
-    Legacy.pack.answer_next(copy "junk".bytes)
-    ran = run_command("compare art")
-    expect ran.exit_code == 3 and ran.stderr == "art: a packer's file isn't the drawing\n"
-    expect ran.stdout.contains("can't be unpacked: it isn't a background file")
-  })
-}
-
-test "compare says where a file differs, in the row of the packer that made it" with scenarios {
-  with_tool(() => {
-    write_file("art", text_of([marks([0, 0, 5])]))
-    Legacy.pack.answer_next(legacy.pack(sketches.drawing_of([marks([0, 0, 6])]), 8))
-    expect run_command("compare art") == CommandResult {
-      exit_code: 3,
-      stdout: """
-        packer  tiles  palettes  bytes  result
-        old         1         1     34  differs at pixel 2,0
-        new         1         1     34  matches the drawing
-
-        """,
-      stderr: "art: a packer's file isn't the drawing\n",
-    }
-  })
-}
-
 const pond: [u8] = embed "../examples/pond.txt"
 
 test "the README's drawing shares tiles between flipped and recolored trees" with scenarios {
@@ -221,34 +176,6 @@ test "the README's drawing shares tiles between flipped and recolored trees" wit
         palette 1: . 3 4 5
         palette 2: . 6 7 .
         tile 0 is pinned, with palette 2
-
-        """,
-    }
-  })
-}
-
-// A square that's drawn as rows of digits and dots.
-fn picture(rows: Str) -> Pixels {
-  marks(rows.bytes.filter(c => c != ' ').map(c => if c == '.' { 0 } else { c - '0' }))
-}
-
-const wall: Pixels = [4; 64]
-const flame = picture("........ ...1.... ...11... ..111... ..1111.. .111111. .111111. ..1111..")
-const flare = picture("....1... ....1... ...11... ...111.. ..1121.. .112211. .112211. ..1111..")
-const ember = picture("........ ........ ..2..... ..22.... ..232... .22332.. .233332. ..2222..")
-
-fn torch_by_a_wall() -> Text {
-  strip_of([(0, flare)]) + text_of([flame, wall], [(0, 0)]) + strip_of([(0, ember)])
-}
-
-test "compare makes room for the frames' colors, and gives the old packer none" with scenarios {
-  with_tool(() => {
-    write_file("art", torch_by_a_wall())
-    expect run_command("compare art") == CommandResult {
-      stdout: """
-        packer  tiles  palettes  bytes  result
-        old         2         1     52  matches the drawing
-        new         2         2     56  matches the drawing
 
         """,
     }
@@ -287,9 +214,6 @@ test "a square that lacks a palette isn't said to have its frames' colors" with 
     }
   })
 }
-
-// It has two flames, and the first is pinned to tile 0, with `flare` and `ember` as its frames.
-const torches: [u8] = embed "../examples/torch.txt"
 
 test "pack writes the frames too, and counts them" with scenarios {
   with_tool(() => {
@@ -369,70 +293,6 @@ test "the background is left alone if the frames can't be saved" with scenarios 
     expect run_command("pack torch -o art.bg --frames lost/a.fr")
       == refused("lost/a.fr: no such file or folder")
     expect read_file("art.bg") == "earlier"
-  })
-}
-
-test "show prints either packer's background, row by row" with scenarios {
-  with_tool(() => {
-    art = Art { columns: 1, squares: [marks([255, 0, 10]), mirrored(marks([7]))], pins: [] }
-    write_file("art", art.text())
-    write_file("old.bg", legacy.pack(art.drawing(), 8))
-    expect run_command("pack art -o new.bg").exit_code == 0
-
-    blank_rows = ". . . . . . . .\n".repeat(7)
-    for name in ["old.bg", "new.bg"] {
-      expect run_command("show {name}")
-        == CommandResult { stdout: "255 . 10 . . . . .\n{blank_rows}. . . . . . . 7\n{blank_rows}" }
-    }
-  })
-}
-
-test "show prints nothing of a background that the old unpacker refuses" with scenarios {
-  with_tool(() => {
-    expect run_command("show art.bg") == refused("art.bg: it isn't a background file")
-    expect run_command("show lost") == refused("lost: no such file or folder")
-  })
-}
-
-fn shown(squares: [Pixels]) -> CommandResult {
-  CommandResult { stdout: text_of(squares).replace("0", ".").replace(" \n", "\n") }
-}
-
-test "show plays a step of the frames, and leaves a square like the pinned one" with scenarios {
-  with_tool(() => {
-    write_file("torch", torches)
-    expect run_command("pack torch -o a.bg --frames a.fr").exit_code == 0
-    expect run_command("show a.bg") == shown([flame, flame])
-    expect run_command("show a.bg --frames a.fr") == shown([flame, flame])
-    expect run_command("show a.bg --frames a.fr --step 1") == shown([flare, flame])
-    expect run_command("show a.bg --frames a.fr --step 5") == shown([ember, flame])
-    expect run_command("show a.bg --frames a.fr --step -1") == shown([ember, flame])
-  })
-}
-
-test "show prints nothing if the frames can't be played" with scenarios {
-  with_tool(() => {
-    write_file("torch", torches)
-    expect run_command("pack torch -o a.bg --frames a.fr").exit_code == 0
-    ran = run_command("show a.bg --step 0")
-    expect ran.exit_code == 2 and ran.stdout == "" and ran.stderr.contains("--step needs --frames")
-    expect run_command("show art.bg --frames a.fr") == refused("art.bg: it isn't a background file")
-    expect run_command("show a.bg --frames a.bg")
-      == refused("a.bg: it isn't laid out as a frames file")
-
-    var frames = read_file_bytes("a.fr") else []
-    frames[10] = 2
-    write_file("b.fr", frames)
-    expect run_command("show a.bg --frames b.fr")
-      == refused("b.fr: it has frames for tile 2, which the background lacks")
-
-    write_file("wall", text_of([wall, wall]))
-    expect run_command("pack wall -o a.bg") == CommandResult {
-      stdout: "2 squares in 1 tile and 1 palette, 36 bytes\npalette 0: . 4 . .\n",
-    }
-
-    expect run_command("show a.bg --frames a.fr")
-      == refused("a.fr: these frames are for another background")
   })
 }
 
@@ -534,7 +394,7 @@ test "--blank-zero puts the blank tile first, and stores its squares as zeros" w
   })
 }
 
-test "--blank-zero still shares flipped tiles, and show is as it was" with scenarios {
+test "--blank-zero shares flipped tiles, and show prints what was drawn" with scenarios {
   with_tool(() => {
     slope = handheld.pixels_by(at => if at % 8 <= at / 8 { 4 } else { 0 })
     squares = [slope, blank_square, mirrored(slope), wall, blank_square, wall]
@@ -558,36 +418,6 @@ test "the blank tile is counted once, with no transparent square or nothing else
     write_file("art", text_of([blank_square, blank_square]))
     expect run_command("pack art -o a.bg --blank-zero") == CommandResult {
       stdout: "2 squares in 1 tile and 1 palette, 36 bytes\npalette 0: . . . .\n",
-    }
-  })
-}
-
-test "compare gives --blank-zero to the new packer alone" with scenarios {
-  with_tool(() => {
-    write_file("art", text_of([wall, wall]))
-    expect run_command("compare art --blank-zero") == CommandResult {
-      stdout: """
-        packer  tiles  palettes  bytes  result
-        old         1         1     36  matches the drawing
-        new         2         1     52  matches the drawing
-
-        """,
-    }
-
-    write_file("art", text_of([wall, wall], [(1, 0)]))
-    expect run_command("compare art --blank-zero") == CommandResult {
-      exit_code: 1,
-      stdout: """
-        packer  tiles  palettes  bytes  result
-        old         2         1     52  matches the drawing
-        new         -         -      -  doesn't fit
-
-        """,
-      stderr: """
-        art:1: square 1,0 has colors (4), so it can't be pinned to tile 0 with --blank-zero
-        art: 1 square doesn't fit
-
-        """,
     }
   })
 }
@@ -619,75 +449,5 @@ test "what doesn't fit with --blank-zero is named, and the files are left alone"
     }
 
     expect read_file("art.bg") == "earlier" and read_file("art.fr") == "earlier"
-  })
-}
-
-fn box(outline: u8, fill: u8) -> Pixels {
-  handheld.pixels_by(at => if at % 8 is 0 | 7 or at / 8 is 0 | 7 { outline } else { fill })
-}
-
-fn wedge(outline: u8, fill: u8) -> Pixels {
-  handheld.pixels_by(at => {
-    (x, y) = (at % 8, at / 8)
-    if x > y { 0 } else if x == 0 or x == y or y == 7 { outline } else { fill }
-  })
-}
-
-test "two outlined shapes take two tiles, with a palette for each fill color" with scenarios {
-  with_tool(() => {
-    var fills = List.filled_by(8, at => u8(3 + at))
-    var squares = fills.map(fill => box(1, fill)) + fills.map(fill => wedge(2, fill))
-    write_file("art", Art { columns: 8, squares, pins: [] }.text())
-    expect run_command("compare art") == CommandResult {
-      stdout: """
-        packer  tiles  palettes  bytes  result
-        old         4         8    140  matches the drawing
-        new         2         8    108  matches the drawing
-
-        """,
-    }
-
-    fills = [5, 90, 33, 12, 250, 61]
-    squares = fills.map(fill => box(200, fill)) + fills.reversed().map(fill => wedge(17, fill))
-    write_file("art", Art { columns: 4, squares, pins: [] }.text())
-    expect run_command("compare art -p 6") == CommandResult {
-      stdout: """
-        packer  tiles  palettes  bytes  result
-        old         4         6    124  matches the drawing
-        new         2         6     92  matches the drawing
-
-        """,
-    }
-  })
-}
-
-test "below a pin, a palette is only spent if the total of tiles falls" with scenarios {
-  with_tool(() => {
-    squares: List<Pixels> = [[1; 64], [2; 64], [3; 64], [1; 64]]
-    write_file("art", text_of(squares, [(3, 100)]))
-    for options in ["", " --palettes 1", " --blank-zero"] {
-      expect run_command("compare art{options}") == CommandResult {
-        stdout: """
-          packer  tiles  palettes  bytes  result
-          old       101         1  1,640  matches the drawing
-          new       101         1  1,640  matches the drawing
-
-          """,
-      }
-    }
-
-    write_file("art", text_of(squares, [(3, 2)]))
-    expect run_command("compare art") == CommandResult {
-      stdout: """
-        packer  tiles  palettes  bytes  result
-        old         4         1     88  matches the drawing
-        new         3         2     76  matches the drawing
-
-        """,
-    }
-
-    // The blank tile takes one of the two numbers below the pin.
-    expect run_command("compare art --blank-zero").stdout
-      .ends_with("new         3         3     80  matches the drawing\n")
   })
 }
