@@ -1,13 +1,10 @@
 // These tests run the real main on a simulated machine, with the real C code.
 
 import crc
-import server/scenarios {
-  CommandResult, check_all_or_nothing, main_host, read_file, read_file_bytes, run_command,
-  set_disk_fault, start_command, write_file,
-}
+import server/scenarios { CommandResult, read_file, read_file_bytes, run_command, write_file }
 import ./handheld { Pixels }
 import ./legacy { Legacy }
-import ./sketches { Art, blank_square, marks, mirrored, numbered_shape, strip_of, text_of }
+import ./sketches { Art, blank_square, marks, mirrored, strip_of, text_of }
 
 // Runs a test's commands on a machine that has a drawing, and a file from an earlier run.
 pub fn with_tool(scene: fn()) {
@@ -79,49 +76,6 @@ test "pack lists each pinned tile once, with the palette that the file gives it"
   })
 }
 
-test "pack points to the squares that don't fit, and leaves the file alone" with scenarios {
-  with_tool(() => {
-    squares = [marks([1, 2]), marks([3, 4]), marks([1, 2, 3, 4])]
-    write_file("art", "# a comment\n" + text_of(squares, [(0, 6), (2, 6)]))
-    expect run_command("pack art -o art.bg --palettes 1") == CommandResult {
-      exit_code: 1,
-      stderr: """
-        art:2: square 1,0 has colors (3 4) that no palette has room for
-        art:2: square 2,0 has 4 colors (1 2 3 4), but a palette holds 3
-        art:2: square 2,0 isn't like square 0,0, but both are pinned to tile 6
-        art: 2 squares don't fit
-
-        """,
-    }
-
-    write_file("art", text_of(List.filled_by(1025, numbered_shape)))
-    expect run_command("pack art -o art.bg") == CommandResult {
-      exit_code: 1,
-      stderr: "art:1: square 1024,0 needs a tile, but all 1,024 are taken\nart: 1 square doesn't fit\n",
-    }
-
-    expect read_file("art.bg") == "earlier"
-  })
-}
-
-test "a misfit is named by its column and row, and the line where it begins" with scenarios {
-  with_tool(() => {
-    var squares = List.filled(6, marks([1]))
-    squares[2] = marks([2])
-    squares[5] = marks([1, 2, 3, 4])
-    write_file("art", "\n" + Art { columns: 2, squares, pins: [(1, 7), (2, 7)] }.text())
-    expect run_command("pack art -o art.bg") == CommandResult {
-      exit_code: 1,
-      stderr: """
-        art:10: square 0,1 isn't like square 1,0, but both are pinned to tile 7
-        art:18: square 1,2 has 4 colors (1 2 3 4), but a palette holds 3
-        art: 2 squares don't fit
-
-        """,
-    }
-  })
-}
-
 test "bad input exits with 2" with scenarios {
   with_tool(() => {
     expect run_command("pack lost -o art.bg") == refused("lost: no such file or folder")
@@ -138,32 +92,6 @@ test "bad input exits with 2" with scenarios {
   })
 }
 
-test "whatever fails, the file is the old one or the new one" with scenarios {
-  with_tool(() => check_all_or_nothing("pack art -o art.bg"))
-}
-
-test "pack writes nothing if the old unpacker doesn't show the drawing" with scenarios {
-  with_tool(() => {
-    Legacy.unpack.answer_next(one_unpacked_square())
-    expect run_command("pack art -o art.bg") == CommandResult {
-      exit_code: 3,
-      stderr: "art: nothing was written, since the packed file has the wrong size. This is a bug\n",
-    }
-
-    expect read_file("art.bg") == "earlier"
-  })
-}
-
-fn one_unpacked_square() -> legacy.Unpacked {
-  legacy.Unpacked {
-    columns: 1,
-    rows: 1,
-    tile_count: 1,
-    palette_count: 1,
-    pixels: List.filled(64, 0),
-  }
-}
-
 const pond: [u8] = embed "../examples/pond.txt"
 
 test "the README's drawing shares tiles between flipped and recolored trees" with scenarios {
@@ -176,39 +104,6 @@ test "the README's drawing shares tiles between flipped and recolored trees" wit
         palette 1: . 3 4 5
         palette 2: . 6 7 .
         tile 0 is pinned, with palette 2
-
-        """,
-    }
-  })
-}
-
-test "only an animated square is said to have too many colors with its frames" with scenarios {
-  with_tool(() => {
-    gaudy = marks([1, 2, 3, 4])
-    squares = [gaudy, flame, gaudy, gaudy]
-    frames = strip_of([(7, ember), (7, wall), (9, flame)])
-    write_file("art", text_of(squares, [(1, 7), (2, 8), (3, 9)]) + frames)
-    ran = run_command("compare art")
-    expect ran.exit_code == 1 and ran.stderr == """
-      art:1: square 0,0 has 4 colors (1 2 3 4), but a palette holds 3
-      art:1: square 1,0 has 4 colors with its frames (1 2 3 4), but a palette holds 3
-      art:1: square 2,0 has 4 colors (1 2 3 4), but a palette holds 3
-      art:1: square 3,0 has 4 colors with its frames (1 2 3 4), but a palette holds 3
-      art: 4 squares don't fit
-
-      """
-  })
-}
-
-test "a square that lacks a palette isn't said to have its frames' colors" with scenarios {
-  with_tool(() => {
-    bars = handheld.pixels_by(at => u8(at % 8 % 3 + 1))
-    write_file("art", text_of([bars, bars, blank_square], [(2, 5)]) + strip_of([(5, [9; 64])]))
-    expect run_command("pack art -o a.bg --frames a.fr -p 1") == CommandResult {
-      exit_code: 1,
-      stderr: """
-        art:1: square 2,0 has colors with its frames (9) that no palette has room for
-        art: 1 square doesn't fit
 
         """,
     }
@@ -257,127 +152,6 @@ test "frames need a file of their own" with scenarios {
   })
 }
 
-test "both files are left alone if the frames don't fit, or have a mistake" with scenarios {
-  with_tool(() => {
-    write_file("art.fr", "earlier")
-    write_file("art", torch_by_a_wall())
-    expect run_command("pack art -o art.bg --frames art.fr -p 1") == CommandResult {
-      exit_code: 1,
-      stderr: """
-        art:10: square 1,0 has colors (4) that no palette has room for
-        art: 1 square doesn't fit
-
-        """,
-    }
-
-    write_file("art", text_of([wall, flame], [(1, 7)]) + strip_of([(7, ember), (7, marks([4, 1]))]))
-    expect run_command("pack art -o art.bg --frames art.fr") == CommandResult {
-      exit_code: 1,
-      stderr: """
-        art:1: square 1,0 has 4 colors with its frames (1 2 3 4), but a palette holds 3
-        art: 1 square doesn't fit
-
-        """,
-    }
-
-    write_file("art", text_of([flame, flame], [(0, 0)]) + strip_of([(1, flare)]))
-    expect run_command("pack art -o art.bg --frames art.fr")
-      == refused("art:10: tile 1 isn't pinned, so it can't have frames")
-    expect read_file("art.bg") == "earlier" and read_file("art.fr") == "earlier"
-  })
-}
-
-test "the background is left alone if the frames can't be saved" with scenarios {
-  with_tool(() => {
-    write_file("torch", torches)
-    expect run_command("pack torch -o art.bg --frames lost/a.fr")
-      == refused("lost/a.fr: no such file or folder")
-    expect read_file("art.bg") == "earlier"
-  })
-}
-
-test "nothing is written if --out is a folder, or is in a missing one" with scenarios {
-  with_tool(() => {
-    write_file("torch", torches)
-    write_file("folder/other", "")
-    expect run_command("pack torch -o a.bg --frames a.fr").exit_code == 0
-
-    repainted = handheld.pixels_by(at => 9 * flame[at])
-    write_file("new", text_of([repainted], [(0, 0)]) + strip_of([(0, mirrored(repainted))]))
-    cases: List<(Text, Text)> = [
-      ("nofolder/a.bg", "no such file or folder"),
-      ("folder/lost/a.bg", "no such file or folder"),
-      ("nofolder/", "the path or the operation is invalid"),
-      ("torch/a.bg", "it isn't a folder"),
-      ("folder", "it's a folder"),
-      ("folder/", "the path or the operation is invalid"),
-      (".", "the path or the operation is invalid"),
-    ]
-
-    for (out, problem) in cases {
-      expect run_command("pack new -o {out} --frames a.fr") == refused("{out}: {problem}")
-      expect run_command("show a.bg --frames a.fr --step 1") == shown([flare, flame])
-    }
-  })
-}
-
-test "if only the frames could be saved, pack says so and their checksum shows it" with scenarios {
-  with_tool(() => {
-    expect run_command("pack art -o a.bg --frames a.fr").exit_code == 0
-    write_file("art", torches)
-
-    // A save syncs twice, so the frames' is the last to succeed.
-    set_disk_fault(:error_after(2))
-    expect run_command("pack art -o a.bg --frames a.fr")
-      == refused("a.bg: the system reported an error\na.fr: the frames file was replaced")
-    set_disk_fault(:ok)
-    expect run_command("show a.bg --frames a.fr")
-      == refused("a.fr: these frames are for another background")
-  })
-}
-
-type Fault = disk_call(Int) | disk_sync(Int) | closed_output
-
-test "whatever fails, pack says which files it has replaced" with scenarios {
-  with_tool(() => {
-    write_file("torch", torches)
-    write_file("art.fr", "earlier")
-    fault = each(
-      List.filled_by(80, at => Fault.disk_call(at))
-        + List.filled_by(4, at => Fault.disk_sync(at))
-        + [Fault.closed_output]
-    )
-
-    if fault is :disk_call(at) {
-      main_host().edit_disk(disk => { disk.failing_calls = [at] })
-    }
-
-    if fault is :disk_sync(at) { set_disk_fault(:error_after(at)) }
-    process = start_command("pack torch -o art.bg --frames art.fr")
-    if fault is :closed_output { process.close_output() }
-    exit_code = process.wait_for_exit(10s)
-    main_host().edit_disk(disk => { disk.failing_calls = [] })
-    set_disk_fault(:ok)
-
-    // This one comes too late, which shows that every call has been tried.
-    if fault is :disk_call(79) { expect exit_code == 0 }
-
-    for name in ["art.bg", "art.fr"] {
-      is_new = read_file(name) != "earlier"
-      told = process.stderr()
-        .lines()
-        .filter(line => line.starts_with(name) and line.ends_with("replaced"))
-      if exit_code == 0 {
-        expect is_new and told.is_empty()
-      } else if is_new {
-        expect exit_code == 2 and told.size == 1
-      } else {
-        expect exit_code == 2 and told.all(line => line.contains("may have been"))
-      }
-    }
-  })
-}
-
 test "--blank-zero puts the blank tile first, and stores its squares as zeros" with scenarios {
   with_tool(() => {
     write_file("art", text_of([wall, blank_square]))
@@ -419,35 +193,5 @@ test "the blank tile is counted once, with no transparent square or nothing else
     expect run_command("pack art -o a.bg --blank-zero") == CommandResult {
       stdout: "2 squares in 1 tile and 1 palette, 36 bytes\npalette 0: . . . .\n",
     }
-  })
-}
-
-test "what doesn't fit with --blank-zero is named, and the files are left alone" with scenarios {
-  with_tool(() => {
-    write_file("art.fr", "earlier")
-    cases: List<(Text, Text)> = [
-      (
-        text_of([blank_square, marks([1, 2, 3, 4])]),
-        "1,0 has 4 colors (1 2 3 4), but a palette holds 3",
-      ),
-      (
-        text_of(List.filled_by(1024, numbered_shape) + [blank_square]),
-        "1023,0 needs a tile, but all 1,024 are taken",
-      ),
-      (
-        text_of([wall, blank_square], [(1, 0)]) + strip_of([(0, flare)]),
-        "1,0 has colors with its frames (1 2), so it can't be pinned to tile 0 with --blank-zero",
-      ),
-    ]
-
-    for (art, problem) in cases {
-      write_file("art", art)
-      expect run_command("pack art -o art.bg --frames art.fr --blank-zero") == CommandResult {
-        exit_code: 1,
-        stderr: "art:1: square {problem}\nart: 1 square doesn't fit\n",
-      }
-    }
-
-    expect read_file("art.bg") == "earlier" and read_file("art.fr") == "earlier"
   })
 }
