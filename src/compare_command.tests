@@ -3,8 +3,8 @@
 import server/scenarios { CommandResult, run_command, write_file }
 import ./handheld { Pixels }
 import ./legacy { Legacy }
-import ./main { torch_by_a_wall, wall, with_tool }
-import ./sketches { Art, marks, text_of }
+import ./main { picture, torch_by_a_wall, wall, with_tool }
+import ./sketches { Art, marks, mirrored, text_of, upside_down }
 
 test "compare sets the two packers side by side" with scenarios {
   with_tool(() => {
@@ -21,7 +21,9 @@ test "compare sets the two packers side by side" with scenarios {
 
 test "compare only fails for want of room if the new packer does" with scenarios {
   with_tool(() => {
-    write_file("art", text_of([marks([1]), marks([2]), marks([1, 3, 4]), marks([2, 5, 6])]))
+    dots = text_of([marks([1]), marks([2]), marks([1, 3, 4]), marks([2, 5, 6])])
+    bars = text_of([[1; 64], [2; 64], picture("13413413".repeat(8)), picture("25625625".repeat(8))])
+    write_file("art", each(dots, bars))
     expect run_command("compare art -p 2") == CommandResult {
       stdout: """
         packer  tiles  palettes  bytes  result
@@ -113,6 +115,22 @@ test "compare gives --blank-zero to the new packer alone" with scenarios {
       stderr: """
         art:1: square 1,0 has colors (4), so it can't be pinned to tile 0 with --blank-zero
         art: 1 square doesn't fit
+
+        """,
+    }
+  })
+}
+
+test "a square that's turned round, with its colors swapped, costs a palette" with scenarios {
+  with_tool(() => {
+    corner = picture("11122222 12222222" + "2".repeat(48))
+    swapped = handheld.pixels_by(at => 3 - corner[at])
+    write_file("art", text_of([corner, mirrored(upside_down(swapped))]))
+    expect run_command("compare art") == CommandResult {
+      stdout: """
+        packer  tiles  palettes  bytes  result
+        old         2         1     52  matches the drawing
+        new         1         2     40  matches the drawing
 
         """,
     }

@@ -22,17 +22,29 @@ pub fn shown(squares: [Pixels]) -> CommandResult {
 }
 
 // A square that's drawn as rows of digits and dots.
-fn picture(rows: Str) -> Pixels {
+pub fn picture(rows: Str) -> Pixels {
   marks(rows.bytes.filter(c => c != ' ').map(c => if c == '.' { 0 } else { c - '0' }))
 }
 
 pub const wall: Pixels = [4; 64]
+pub const slope = handheld.pixels_by(at => if at % 8 <= at / 8 { 4 } else { 0 })
 pub const flame = picture("........ ...1.... ...11... ..111... ..1111.. .111111. .111111. ..1111..")
 pub const flare = picture("....1... ....1... ...11... ...111.. ..1121.. .112211. .112211. ..1111..")
 pub const ember = picture("........ ........ ..2..... ..22.... ..232... .22332.. .233332. ..2222..")
 
 pub fn torch_by_a_wall() -> Text {
   strip_of([(0, flare)]) + text_of([flame, wall], [(0, 0)]) + strip_of([(0, ember)])
+}
+
+// A square whose lowest rows are filled.
+pub fn water(depth: Int) -> Pixels {
+  handheld.pixels_by(at => if at / 8 >= 8 - depth { 1 } else { 0 })
+}
+
+// Two animated tiles, with two frames and with three.
+pub fn tides() -> Text {
+  text_of([water(1), water(4)], [(0, 0), (1, 1)])
+    + strip_of([(1, water(5)), (0, water(2)), (1, water(6))])
 }
 
 // It has two flames, and the first is pinned to tile 0, with `flare` and `ember` as its frames.

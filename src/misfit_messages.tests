@@ -2,8 +2,8 @@
 
 import server/scenarios { CommandResult, read_file, run_command, write_file }
 import ./handheld
-import ./main { ember, flame, flare, refused, torch_by_a_wall, wall, with_tool }
-import ./sketches { Art, blank_square, marks, numbered_shape, strip_of, text_of }
+import ./main { ember, flame, flare, refused, slope, torch_by_a_wall, wall, with_tool }
+import ./sketches { Art, blank_square, marks, mirrored, numbered_shape, strip_of, text_of }
 
 test "pack points to the squares that don't fit, and leaves the file alone" with scenarios {
   with_tool(() => {
@@ -42,6 +42,21 @@ test "a misfit is named by its column and row, and the line where it begins" wit
         art:10: square 0,1 isn't like square 1,0, but both are pinned to tile 7
         art:18: square 1,2 has 4 colors (1 2 3 4), but a palette holds 3
         art: 2 squares don't fit
+
+        """,
+    }
+  })
+}
+
+test "a square can't share a pin with a flip of itself" with scenarios {
+  with_tool(() => {
+    art = Art { columns: 1, squares: [slope, mirrored(slope)], pins: [(0, 6), (1, 6)] }
+    write_file("art", art.text())
+    expect run_command("pack art -o a.bg") == CommandResult {
+      exit_code: 1,
+      stderr: """
+        art:9: square 0,1 isn't like square 0,0, but both are pinned to tile 6
+        art: 1 square doesn't fit
 
         """,
     }
@@ -122,6 +137,10 @@ test "what doesn't fit with --blank-zero is named, and the files are left alone"
       (
         text_of(List.filled_by(1024, numbered_shape) + [blank_square]),
         "1023,0 needs a tile, but all 1,024 are taken",
+      ),
+      (
+        text_of([blank_square, wall], [(1, 0)]),
+        "1,0 has colors (4), so it can't be pinned to tile 0 with --blank-zero",
       ),
       (
         text_of([wall, blank_square], [(1, 0)]) + strip_of([(0, flare)]),

@@ -3,9 +3,8 @@
 import crc
 import server/scenarios { CommandResult, read_file, read_file_bytes, run_command, write_file }
 import ./drawing
-import ./handheld
 import ./legacy { Legacy }
-import ./main { shown, torches, wall, with_tool }
+import ./main { shown, slope, tides, torches, wall, with_tool }
 import ./sketches { Art, blank_square, marks, mirrored, text_of }
 
 test "pack writes the file and says what's in it" with scenarios {
@@ -80,6 +79,21 @@ test "pack writes the frames too, and counts them" with scenarios {
   })
 }
 
+test "pack counts each animated tile's own frames" with scenarios {
+  with_tool(() => {
+    write_file("art", tides())
+    expect run_command("pack art -o a.bg --frames a.fr") == CommandResult {
+      stdout: """
+        2 squares in 2 tiles and 1 palette, 52 bytes
+        palette 0: . 1 . .
+        tile 0 is pinned, with palette 0 and 2 frames
+        tile 1 is pinned, with palette 0 and 3 frames
+
+        """,
+    }
+  })
+}
+
 test "a drawing without frames packs alike with --frames, whose file lists no tile" with scenarios {
   with_tool(() => {
     expect run_command("pack art -o a.bg --frames a.fr") == run_command("pack art -o art.bg")
@@ -107,7 +121,6 @@ test "--blank-zero puts the blank tile first, and stores its squares as zeros" w
 
 test "--blank-zero shares flipped tiles, and show prints what was drawn" with scenarios {
   with_tool(() => {
-    slope = handheld.pixels_by(at => if at % 8 <= at / 8 { 4 } else { 0 })
     squares = [slope, blank_square, mirrored(slope), wall, blank_square, wall]
     write_file("art", Art { columns: 3, squares, pins: [] }.text())
     expect run_command("pack art -o a.bg --blank-zero") == CommandResult {
@@ -116,6 +129,20 @@ test "--blank-zero shares flipped tiles, and show prints what was drawn" with sc
 
     expect run_command("show a.bg")
       == CommandResult { stdout: shown(squares[..3]).stdout + shown(squares[3..]).stdout }
+  })
+}
+
+test "if tile 0 is pinned, another transparent square takes a tile of its own" with scenarios {
+  with_tool(() => {
+    write_file("art", text_of([wall, blank_square, blank_square], [(1, 0)]))
+    expect run_command("pack art -o a.bg --blank-zero") == CommandResult {
+      stdout: """
+        3 squares in 3 tiles and 1 palette, 70 bytes
+        palette 0: . 4 . .
+        tile 0 is pinned, with palette 0
+
+        """,
+    }
   })
 }
 

@@ -2,7 +2,7 @@
 
 import server/scenarios { CommandResult, read_file_bytes, run_command, write_file }
 import ./legacy
-import ./main { ember, flame, flare, refused, shown, torches, wall, with_tool }
+import ./main { ember, flame, flare, refused, shown, tides, torches, wall, water, with_tool }
 import ./sketches { Art, marks, mirrored, text_of }
 
 test "show prints either packer's background, row by row" with scenarios {
@@ -36,6 +36,16 @@ test "show plays a step of the frames, and leaves a square like the pinned one" 
     expect run_command("show a.bg --frames a.fr --step 1") == shown([flare, flame])
     expect run_command("show a.bg --frames a.fr --step 5") == shown([ember, flame])
     expect run_command("show a.bg --frames a.fr --step -1") == shown([ember, flame])
+  })
+}
+
+test "step -1 shows each tile's last frame, which a refused pack leaves alone" with scenarios {
+  with_tool(() => {
+    write_file("art", tides())
+    expect run_command("pack art -o a.bg --frames a.fr").exit_code == 0
+    expect run_command("pack art -o a.bg --frames ./a.bg")
+      == refused("art: --frames and --out name the same file")
+    expect run_command("show a.bg --frames a.fr --step -1") == shown([water(2), water(6)])
   })
 }
 
