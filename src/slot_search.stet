@@ -3,9 +3,7 @@
 // that all begin with the same colors. So its answer is good, but not always the best.
 
 import ./color_groups { Colors, has_group, has_palette, holds, is_within, serve, union }
-import ./handheld {
-  Palette, PaletteCount, has_no_repeats, max_palettes, max_tiles, palette_of, transparent,
-}
+import ./handheld { Palette, PaletteCount, has_no_repeats, max_palettes, palette_of, transparent }
 import ./shapes { Coloring, arrangement_count, arrangements_in_any, fewest_arrangements }
 
 // What the palettes have to do.
@@ -15,12 +13,12 @@ pub data Demand {
   // A family is the colorings of one shape, as places in that list. Its value is how many shapes
   // have it.
   families: Map<List<Size>, Int>,
-  room: Room = Room {},
+  room: Room,
 }
 
 // How many tiles the shapes can have: below the highest pin, where they don't raise the total, and
 // in all.
-pub data Room { below_pins: Int = 0, in_all: Int = max_tiles }
+pub data Room { below_pins: Int, in_all: Int }
 
 // Each coloring is that of a need, and the families count no more squares than a drawing can have.
 pub spec fn Demand.is_consistent(self) -> Bool {
@@ -212,16 +210,16 @@ fn Demand.improve(self, edit palettes: List<Palette>) {
   }
 }
 
-// Removes the palettes that neither hold a need alone nor save a tile. Up to `free` tiles cost
-// nothing.
-fn Demand.trim(self, edit palettes: List<Palette>, free: Int) {
+// Removes the palettes that neither hold a need alone nor save a tile. A tile isn't worth saving if
+// the shapes take no more than `tiles_allowed` without that.
+fn Demand.trim(self, edit palettes: List<Palette>, tiles_allowed: Int) {
   proved require @is_consistent() and @is_met_by(palettes)
   claim never panics
   claim @is_met_by(palettes)
   claim palettes.size <= old palettes.size
-  claim @score(palettes).tiles <= max(@score(old palettes).tiles, free)
+  claim @score(palettes).tiles <= max(@score(old palettes).tiles, tiles_allowed)
 
-  tiles = max(@score(palettes).tiles, free)
+  tiles = max(@score(palettes).tiles, tiles_allowed)
   for place in reverse 0..palettes.size {
     invariant @is_met_by(palettes) and @score(palettes).tiles <= tiles
 
@@ -232,14 +230,14 @@ fn Demand.trim(self, edit palettes: List<Palette>, free: Int) {
 }
 
 // The palettes that the old packer makes, if it can.
-fn Demand.first_fit(self, limit: PaletteCount) -> List<Colors>? {
+fn first_fit(needs: [Colors], limit: PaletteCount) -> List<Colors>? {
   claim if result is some(groups) {
-    groups.size == limit and every need in @needs { has_group(need, groups) }
+    groups.size == limit and every need in needs { has_group(need, groups) }
   }
 
   var groups: List<Colors> = List.filled(limit, [])
-  for at, need in @needs {
-    invariant groups.size == limit and every done in @needs[..at] { has_group(done, groups) }
+  for at, need in needs {
+    invariant groups.size == limit and every done in needs[..at] { has_group(done, groups) }
 
     place = try groups.find_where(group => union(group, need) is not none)
     groups[place] = try union(groups[place], need)
@@ -271,7 +269,7 @@ fn Demand.search_from(self, groups: [Colors], limit: PaletteCount) -> List<Palet
 
   var palettes = palettes_for(groups, limit)
   @improve(edit palettes)
-  @trim(edit palettes, free: 0)
+  @trim(edit palettes, tiles_allowed: 0)
   palettes
 }
 
@@ -297,14 +295,14 @@ fn Demand.search_within(self, groups: [Colors], limit: PaletteCount) -> List<Pal
   proved require @is_consistent() and groups.size <= limit
   proved require every need in @needs { has_group(need, groups) }
   claim @is_met_by(result) and result.size <= limit
-  claim if @first_fit(limit) is some(old_groups) {
+  claim if first_fit(@needs, limit) is some(old_groups) {
     @score(result).tiles <= @score(palettes_for(old_groups, limit)).tiles
   }
 
   claim never panics
 
   own = @search_from(groups, limit)
-  other = @search_from(@first_fit(limit) else return own, limit)
+  other = @search_from(first_fit(@needs, limit) else return own, limit)
   if @cost(other) < @cost(own) { other } else { own }
 }
 
@@ -357,7 +355,7 @@ pub fn arrange(demand: Demand, groups: [Colors], limit: PaletteCount) -> List<Pa
   proved require demand.is_consistent() and groups.size <= limit
   proved require every need in demand.needs { has_group(need, groups) }
   claim demand.is_met_by(result) and result.size <= limit
-  claim if demand.first_fit(limit) is some(old_groups) {
+  claim if first_fit(demand.needs, limit) is some(old_groups) {
     demand.score(result).tiles
       <= max(demand.score(palettes_for(old_groups, limit)).tiles, demand.room.below_pins)
   }
@@ -376,7 +374,7 @@ pub fn arrange(demand: Demand, groups: [Colors], limit: PaletteCount) -> List<Pa
   // that the artist can see is better.
   for answer in answers + [widest] + demand.around_shared_colors(limit) {
     var other = copy answer
-    demand.trim(edit other, free: demand.room.below_pins)
+    demand.trim(edit other, tiles_allowed: demand.room.below_pins)
     if demand.visible_cost(other) < demand.visible_cost(best) { best = other }
   }
 

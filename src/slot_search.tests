@@ -8,7 +8,7 @@ type Squares = List<[FewColors; 3]> where it.size > 0
 test "first_fit makes the old packer's palettes" (colors: Squares, limit: PaletteCount) {
   squares = colors.map(own => marks(own.map(color => u8(color))))
   needs = Set.of(squares.map(square => Colors(handheld.colors_in(square)))).keys()
-  groups = Demand { needs, colorings: [], families: Map() }.first_fit(limit)
+  groups = first_fit(needs, limit)
   file = legacy.pack(drawing_of(squares), limit) catch legacy.GaveUp(_) {
     expect groups is none
     return
