@@ -273,20 +273,16 @@ fn Demand.search_from(self, groups: [Colors], limit: PaletteCount) -> List<Palet
   palettes
 }
 
-// Lower is better. Saving a tile comes before saving a palette.
-fn Demand.cost(self, palettes: [Palette]) -> (Int, Int) {
-  proved require @is_consistent() and serve(palettes, @needs)
+// The first of these with the fewest tiles, and then the fewest palettes.
+fn Demand.leanest(self, answers: [List<Palette>]) -> List<Palette> {
+  proved require @is_consistent() and answers.size > 0
+  proved require every palettes in answers { @is_met_by(palettes) }
+  claim answers.has(result)
+  claim every palettes in answers { @score(result).tiles <= @score(palettes).tiles }
+  claim never panics
 
-  (@score(palettes).tiles, palettes.size)
-}
-
-// The cost as the artist sees it. A gap below a pin counts whether or not it's filled, and palettes
-// don't count if the drawing is refused anyway.
-fn Demand.visible_cost(self, palettes: [Palette]) -> (Int, Int) {
-  proved require @is_consistent() and serve(palettes, @needs)
-
-  tiles = @score(palettes).tiles
-  (max(tiles, @room.below_pins), if tiles <= @room.in_all { palettes.size } else { 0 })
+  answers.min_by(palettes => (@score(palettes).tiles, palettes.size))
+    else panic("there's an answer")
 }
 
 // The search starts from `groups`, and also from the old packer's palettes, so that it never ends
@@ -303,7 +299,7 @@ fn Demand.search_within(self, groups: [Colors], limit: PaletteCount) -> List<Pal
 
   own = @search_from(groups, limit)
   other = @search_from(first_fit(@needs, limit) else return own, limit)
-  if @cost(other) < @cost(own) { other } else { own }
+  @leanest([own, other])
 }
 
 // Every way to pick at most two of these.
@@ -349,8 +345,29 @@ fn Demand.around_shared_colors(self, limit: PaletteCount) -> List<List<Palette>>
   up_to_two_of(colors).filter_map(shared => @palettes_sharing(shared, colors, limit))
 }
 
-// Spare palettes can lead the search astray, so it's run with each lower limit too. Every answer
-// for a lower limit is among those that are judged, so none of those is better than the result.
+// A gap below a pin counts in the total whether or not it's filled.
+fn Demand.total_tiles(self, palettes: [Palette]) -> Int {
+  proved require @is_consistent() and serve(palettes, @needs)
+
+  max(@score(palettes).tiles, @room.below_pins)
+}
+
+// The lower total of tiles wins. If that's the same and the drawing fits, fewer palettes win.
+fn Demand.prefers(self, palettes: [Palette], rival: [Palette]) -> Bool {
+  proved require @is_consistent() and serve(palettes, @needs) and serve(rival, @needs)
+
+  (tiles, rival_tiles) = (@total_tiles(palettes), @total_tiles(rival))
+  if tiles != rival_tiles { return tiles < rival_tiles }
+  tiles <= @room.in_all and palettes.size < rival.size
+}
+
+// Returns the first of these candidates that no other is preferred to, so their order settles ties:
+// 1. The search's leanest answer. If several are as lean, it's the one for `limit`, or else the one
+//    for the lowest limit.
+// 2. The search's answer for each limit, from the lowest up. Spare palettes can lead it astray, and
+//    this way allowing more of them never gives a worse result.
+// 3. The palettes that put shared colors first.
+// Those of 2 and 3 are trimmed of any palette that a gap below a pin lets them do without.
 pub fn arrange(demand: Demand, groups: [Colors], limit: PaletteCount) -> List<Palette> {
   proved require demand.is_consistent() and groups.size <= limit
   proved require every need in demand.needs { has_group(need, groups) }
@@ -363,19 +380,14 @@ pub fn arrange(demand: Demand, groups: [Colors], limit: PaletteCount) -> List<Pa
   claim never panics
 
   widest = demand.search_within(groups, limit)
-  var best = widest, answers = List<List<Palette>>()
-  for lower in max(groups.size, 1)..limit {
-    other = demand.search_within(groups, lower)
-    if demand.cost(other) < demand.cost(best) { best = other }
-    answers.push(other)
-  }
+  var narrower = List<List<Palette>>()
+  for lower in max(groups.size, 1)..limit { narrower.push(demand.search_within(groups, lower)) }
 
-  // A drawing's files and messages mustn't change for nothing, so that choice only gives way to one
-  // that the artist can see is better.
-  for answer in answers + [widest] + demand.around_shared_colors(limit) {
-    var other = copy answer
-    demand.trim(edit other, tiles_allowed: demand.room.below_pins)
-    if demand.visible_cost(other) < demand.visible_cost(best) { best = other }
+  var best = demand.leanest([widest] + narrower)
+  for answer in narrower + [widest] + demand.around_shared_colors(limit) {
+    var candidate = copy answer
+    demand.trim(edit candidate, tiles_allowed: demand.room.below_pins)
+    if demand.prefers(candidate, best) { best = candidate }
   }
 
   best
