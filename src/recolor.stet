@@ -3,11 +3,12 @@
 import ./background { PaletteNumber }
 import ./color_groups { Colors, has_group, has_palette, holds, is_within }
 import ./drawing { Drawing }
-import ./handheld { Palette, PaletteCount, Tile, blank_tile, max_palettes, max_tiles }
+import ./handheld { Palette, PaletteCount, Tile, blank_tile, max_palettes }
 import ./shapes {
   Coloring, arrangements_in, arrangements_in_any, fewest_arrangements, is_coloring_of,
 }
-import ./slot_search { Demand, Room }
+import ./slot_search { Demand }
+import ./tile_numbers
 import ./tileset { Plan, gives_colorless_zero, is_suited, treats_alike }
 
 // The squares of one shape, by their coloring.
@@ -250,15 +251,6 @@ fn family_of(colorings: Colorings, edit places: Map<Coloring, Size>) -> List<Siz
   family.sorted()
 }
 
-// The pins take up numbers, and so does a blank tile 0 that isn't one of the survey's shapes.
-fn room_for(survey: Survey, drawing: Drawing, blank_zero: Bool) -> Room {
-  pinned = Set.of(drawing.pins.values())
-  has_unused_blank = blank_zero and not pinned.has(0) and not survey.has(blank_tile)
-  taken = if has_unused_blank { pinned.size + 1 } else { pinned.size }
-  below_pins = if pinned.keys().max() is some(highest) { highest + 1 - taken } else { 0 }
-  Room { below_pins, in_all: max_tiles - taken }
-}
-
 fn demand_of(drawing: Drawing, survey: Survey, blank_zero: Bool) -> Demand {
   proved require is_survey_of(survey, drawing) and has_few_colors(drawing)
   proved require survey.values().sum(colorings => colorings.size) <= drawing.square_count()
@@ -289,7 +281,7 @@ fn demand_of(drawing: Drawing, survey: Survey, blank_zero: Bool) -> Demand {
     families.increment(family_of(colorings, edit places))
   }
 
-  room = room_for(survey, drawing, blank_zero)
+  room = tile_numbers.room_for(drawing.pins, blank_zero, shows_blank: survey.has(blank_tile))
   Demand { needs, colorings: places.keys(), families, room }
 }
 

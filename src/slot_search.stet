@@ -5,6 +5,7 @@
 import ./color_groups { Colors, has_group, has_palette, holds, is_within, serve, union }
 import ./handheld { Palette, PaletteCount, has_no_repeats, max_palettes, palette_of, transparent }
 import ./shapes { Coloring, arrangement_count, arrangements_in_any, fewest_arrangements }
+import ./tile_numbers { Room }
 
 // What the palettes have to do.
 pub data Demand {
@@ -15,10 +16,6 @@ pub data Demand {
   families: Map<List<Size>, Int>,
   room: Room,
 }
-
-// How many tiles the shapes can have: below the highest pin, where they don't raise the total, and
-// in all.
-pub data Room { below_pins: Int, in_all: Int }
 
 // Each coloring is that of a need, and the families count no more squares than a drawing can have.
 pub spec fn Demand.is_consistent(self) -> Bool {

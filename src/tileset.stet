@@ -5,10 +5,11 @@ import ./color_groups { is_within }
 import ./drawing { Drawing }
 import ./file_spec
 import ./handheld {
-  Flip, Palette, Tile, TileNumber, area, blank_tile, flipped, max_palettes, max_tiles, tile_of,
+  Flip, Palette, Tile, TileNumber, area, blank_tile, flipped, max_palettes, tile_of,
 }
 import ./refusals
 import ./rules
+import ./tile_numbers { free_numbers, reserves_zero, room_for }
 
 // The palettes, and the one that each square is drawn through.
 pub data Plan { palettes: List<Palette>, choices: List<PaletteNumber> }
@@ -69,32 +70,6 @@ fn cut(drawing: Drawing, plan: Plan, square: Size) -> Cut {
   if drawing.pins.has(square) { Cut { tile, flip: :as_is } } else { shareable(tile) }
 }
 
-fn free_numbers(pins: Map<Size, TileNumber>) -> List<TileNumber> {
-  claim every number in result {
-    every _, pin in pins { number != pin }
-  }
-
-  claim every later in 0..result.size {
-    every earlier in 0..later { result[earlier] < result[later] }
-  }
-
-  claim result.size == refusals.unpinned_numbers(pins)
-  claim if is_zero_free(pins) { result.first() == 0 }
-
-  pinned = Set.of(pins.values())
-  var free = List<TileNumber>()
-  for number in 0..max_tiles {
-    invariant free.size
-      == range_list(0, number).count(each_number => not refusals.is_pinned(each_number, pins))
-
-    if not pinned.has(number) { free.push(number) }
-  }
-
-  free
-}
-
-fn is_zero_free(pins: Map<Size, TileNumber>) -> Bool { pins.all((_, pin) => pin != 0) }
-
 // None of these squares is pinned, and no two have the same tile.
 spec fn have_different_tiles(squares: [Size], cuts: [Cut], pins: Map<Size, TileNumber>) -> Bool {
   every square in squares { square < cuts.size and not pins.has(square) }
@@ -108,19 +83,14 @@ spec fn tiles_needed(
   blank_zero: Bool,
 ) -> Int {
   needs_one_more = blank_zero
-    and is_zero_free(pins)
+    and not refusals.is_pinned(0, pins)
     and every square in squares { square < cuts.size and cuts[square].tile != blank_tile }
   if needs_one_more { squares.size + 1 } else { squares.size }
 }
 
-spec fn need_more_tiles(
-  cuts: [Cut],
-  pins: Map<Size, TileNumber>,
-  room: Int,
-  blank_zero: Bool,
-) -> Bool {
+spec fn need_more_tiles(cuts: [Cut], pins: Map<Size, TileNumber>, blank_zero: Bool) -> Bool {
   any squares: List<Size> {
-    tiles_needed(squares, cuts, pins, blank_zero) > room
+    tiles_needed(squares, cuts, pins, blank_zero) > refusals.unpinned_numbers(pins)
       and have_different_tiles(squares, cuts, pins)
   }
 }
@@ -129,8 +99,9 @@ spec fn may_lose(
   squares: [Size],
   cuts: [Cut],
   pins: Map<Size, TileNumber>,
-  spares_blank: Bool,
+  blank_zero: Bool,
 ) -> Bool {
+  spares_blank = blank_zero and refusals.unpinned_numbers(pins) > 0
   squares.size > 0 and every square in squares {
     square < cuts.size
       and not pins.has(square)
@@ -138,17 +109,10 @@ spec fn may_lose(
   }
 }
 
-// Blames the tiles that the fewest squares use, and of those the last to appear. With `blank_zero`,
-// the blank tile is the first to be given room.
-fn out_of_tiles(
-  cuts: [Cut],
-  pins: Map<Size, TileNumber>,
-  room: Size,
-  blank_zero: Bool,
-) -> OutOfTiles {
-  proved require need_more_tiles(cuts, pins, room, blank_zero)
-    and (room > 0 or not is_zero_free(pins))
-  claim may_lose(result.squares, cuts, pins, blank_zero and room > 0)
+// Blames the tiles that the fewest squares use, and of those the last to appear.
+fn out_of_tiles(cuts: [Cut], pins: Map<Size, TileNumber>, blank_zero: Bool) -> OutOfTiles {
+  proved require need_more_tiles(cuts, pins, blank_zero)
+  claim may_lose(result.squares, cuts, pins, blank_zero)
   claim never panics
 
   var users = Map<Tile, List<Size>>()
@@ -163,27 +127,30 @@ fn out_of_tiles(
     if not pins.has(square) { users.get_or_insert(each_cut.tile, []).push(square) }
   }
 
-  var left = room
-  if blank_zero and room > 0 and (users.has(blank_tile) or is_zero_free(pins)) {
+  var left = room_for(pins, blank_zero, shows_blank: users.has(blank_tile)).in_all
+
+  // With `blank_zero`, transparent squares are the first to be given a tile.
+  if blank_zero and left > 0 and users.has(blank_tile) {
     users.retain((tile, _) => tile != blank_tile)
     left -= 1
   }
 
   prove every squares: List<Size> {
     if have_different_tiles(squares, cuts, pins) {
-      tiles_needed(squares, cuts, pins, blank_zero) <= users.size + room - left
+      tiles_needed(squares, cuts, pins, blank_zero)
+        <= users.size + refusals.unpinned_numbers(pins) - left
     }
   } by {
-    if left == room or every square in squares { cuts[square].tile != blank_tile } {
+    if users.has(blank_tile) or every square in squares { cuts[square].tile != blank_tile } {
       pigeonhole(squares, square => cuts[square].tile, users.keys())
     } else {
       pigeonhole(squares, square => cuts[square].tile, users.keys() + [blank_tile])
     }
   }
 
-  prove every _, squares in users { may_lose(squares, cuts, pins, blank_zero and room > 0) }
+  prove every _, squares in users { may_lose(squares, cuts, pins, blank_zero) }
   by_use = users.values().sorted_by(squares => -squares.size)
-  prove every squares in by_use { may_lose(squares, cuts, pins, blank_zero and room > 0) }
+  prove every squares in by_use { may_lose(squares, cuts, pins, blank_zero) }
   prove by_use[left].size > 0
   OutOfTiles { squares: by_use[left..].flatten().sorted() }
 }
@@ -201,23 +168,20 @@ spec fn are_numbered(cuts: [Cut], pins: Map<Size, TileNumber>, numbers: [TileNum
   }
 }
 
-// Returns each square's tile number. With `blank_zero`, 0 goes to the blank tile even if no square
-// shows that, unless a pin has 0 to itself.
+// Returns each square's tile number.
 fn number_tiles(cuts: [Cut], pins: Map<Size, TileNumber>, blank_zero: Bool) -> List<TileNumber> {
   claim if succeeds {
     are_numbered(cuts, pins, result) and result.size == cuts.size
   }
 
-  claim if succeeds and blank_zero and is_zero_free(pins) {
+  claim if succeeds and blank_zero and not refusals.is_pinned(0, pins) {
     every square, number in result {
       if not pins.has(square) { (number == 0) == (cuts[square].tile == blank_tile) }
     }
   }
 
-  spec room = refusals.unpinned_numbers(pins)
   claim if fails OutOfTiles(lost) {
-    need_more_tiles(cuts, pins, room, blank_zero)
-      and may_lose(lost.squares, cuts, pins, blank_zero and room > 0)
+    need_more_tiles(cuts, pins, blank_zero) and may_lose(lost.squares, cuts, pins, blank_zero)
   }
 
   claim never panics
@@ -225,13 +189,13 @@ fn number_tiles(cuts: [Cut], pins: Map<Size, TileNumber>, blank_zero: Bool) -> L
   free = free_numbers(pins)
   spec var firsts = List<Size>()
   var shared = Map<Tile, TileNumber>(), numbers = List<TileNumber>()
-  if blank_zero and is_zero_free(pins) { shared[blank_tile] = 0 }
+  if reserves_zero(pins, blank_zero) { shared[blank_tile] = 0 }
   for square, each_cut in cuts {
     invariant numbers.size == square and shared.size <= free.size
     invariant every at in 0..shared.size { shared.value_at(at) == free[at] }
     invariant tiles_needed(firsts, cuts, pins, blank_zero) == shared.size
       and have_different_tiles(firsts, cuts, pins)
-    invariant if blank_zero and is_zero_free(pins) {
+    invariant if blank_zero and not refusals.is_pinned(0, pins) {
       shared.get(blank_tile) == 0 and every first in firsts { cuts[first].tile != blank_tile }
     }
 
@@ -248,7 +212,7 @@ fn number_tiles(cuts: [Cut], pins: Map<Size, TileNumber>, blank_zero: Bool) -> L
       spec firsts = firsts + [square]
       prove have_different_tiles(firsts, cuts, pins)
       prove tiles_needed(firsts, cuts, pins, blank_zero) == shared.size + 1
-      number = free.get(shared.size) else fail out_of_tiles(cuts, pins, free.size, blank_zero)
+      number = free.get(shared.size) else fail out_of_tiles(cuts, pins, blank_zero)
       shared[each_cut.tile] = number
       numbers.push(number)
     }

@@ -101,3 +101,30 @@ test "if every other number is pinned, tile 0 is only for transparent squares" {
     squares: [1024],
   }
 }
+
+type SomePins = List<TileNumber> where it.size <= 4
+
+// The search for palettes judges its answers by this room, before any tile has a number.
+test "tiles pass the highest pin, and run out, just where room_for says" (
+  numbers: SomePins,
+  blank_zero: Bool,
+  shows_blank: Bool,
+) {
+  set_time_limit(120s)
+  pins = List.filled_by(numbers.size, at => (at, Int(numbers[at])))
+  pinned = List.filled(pins.size, blank_square)
+  room = room_for(Map.of(pins, ((at, _)) => (Size(at), numbers[at])), blank_zero, shows_blank)
+  shapes = List.filled_by(room.in_all + 1, at => {
+    if at == 0 and shows_blank { blank_square } else { numbered_shape(at) }
+  })
+
+  expect assembled(pinned + shapes[..room.in_all], pins, blank_zero).tile_count() == 1024
+  expect assembled(pinned + shapes, pins, blank_zero) fails OutOfTiles {
+    squares: [pinned.size + room.in_all],
+  }
+
+  if numbers.max() is some(highest) and room.below_pins < room.in_all {
+    one_past = pinned + shapes[..room.below_pins + 1]
+    expect assembled(one_past, pins, blank_zero).tile_count() == highest + 2
+  }
+}
