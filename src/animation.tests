@@ -6,7 +6,7 @@ import ./sketches { Art, FewRows, FrameSketches, Sketches, art_from, blank_squar
 // Returns the background's file and the frames'.
 fn files_for(art: Art, limit: PaletteCount = 8) -> (List<u8>, List<u8>) {
   drawing = art.drawing()
-  background = packer.pack(drawing, limit)
+  background = packer.pack(drawing, limit, blank_zero: false)
   file = background.encode()
   (file, file_for(background, drawing, file))
 }

@@ -39,7 +39,7 @@ test "with any one bit changed, a file only matches if it still shows the drawin
   hook = marks([1, 2, 2, 3])
   squares = [hook, mirrored(hook), upside_down(hook), marks([4]), blank_square, marks([5, 6, 6, 7])]
   drawing = Art { columns: 2, squares, pins: [] }.drawing()
-  file = packer.pack(drawing, 8).encode()
+  file = packer.pack(drawing, 8, blank_zero: false).encode()
   expect is_said_to_match(drawing, file)
 
   var harmless = 0

@@ -20,7 +20,7 @@ test "if the palettes share no color, it finds the slot orders that give each sh
   // One more shape shows which colors go together.
   squares = painted(edit rng, shape_count, palettes, fewest_colors: 2)
     + palettes.map(colors => painted_shape(shape_count, colors))
-  expect packer.pack(drawing_of(squares), limit).tile_count() == shape_count + 1
+  expect packer.pack(drawing_of(squares), limit, blank_zero: false).tile_count() == shape_count + 1
 }
 
 // The model gives the shared colors the first slots and any other the last, and counts the tiles
@@ -74,6 +74,6 @@ test "it takes no more tiles than a palette for each color beside the shared one
   }
 
   if rng.chance(0.5) { rng.shuffle(edit squares) }
-  expect packer.pack(drawing_of(squares), limit).tile_count()
+  expect packer.pack(drawing_of(squares), limit, blank_zero: false).tile_count()
     <= tiles_with_shared_first(squares, shared)
 }

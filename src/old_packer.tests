@@ -18,7 +18,7 @@ fn numbers_used(file: [u8], art: Art) -> Set<Int> {
 fn expect_no_worse(art: Art, limit: PaletteCount) {
   drawing = art.drawing()
   old_file = legacy.pack(drawing, limit)
-  new_file = packer.pack(drawing, limit).encode()
+  new_file = packer.pack(drawing, limit, blank_zero: false).encode()
   expect_rules_kept(new_file, art, limit)
   (old_counts, new_counts) = (Legacy.unpack(old_file), Legacy.unpack(new_file))
   expect new_counts.tile_count <= old_counts.tile_count
@@ -61,8 +61,8 @@ test "frames that add no color leave the background as it was" (seed: u64, limit
   var rng = random.new(seed)
   still = as_far_as_it_fits(any_art(edit rng, limit), limit)
   frames = still.pins.map(((square, tile)) => (tile, marks(still.squares[square].reversed())))
-  expect packer.pack(Art { ..still, frames }.drawing(), limit).encode()
-    == packer.pack(still.drawing(), limit).encode()
+  expect packer.pack(Art { ..still, frames }.drawing(), limit, blank_zero: false).encode()
+    == packer.pack(still.drawing(), limit, blank_zero: false).encode()
 }
 
 test "it packs what leaves the old packer no tile to spare" {
@@ -85,7 +85,8 @@ test "it fills more of a gap than the old packer does, to save a palette" {
   squares = List.filled_by(3, at => painted_shape(at + 1, [u8(at + 1)]))
     + [marks([4, 5, 1]), marks([6, 2, 3]), painted_shape(1, [4]), blank_square]
   art = Art { columns: 1, squares, pins: [(6, 100)] }
-  (old_file, new_file) = (legacy.pack(art.drawing(), 8), packer.pack(art.drawing(), 8).encode())
+  (old_file, new_file) =
+    (legacy.pack(art.drawing(), 8), packer.pack(art.drawing(), 8, blank_zero: false).encode())
   expect (numbers_used(old_file, art).size, Legacy.unpack(old_file).palette_count) == (5, 3)
   expect (numbers_used(new_file, art).size, Legacy.unpack(new_file).palette_count) == (6, 2)
   expect_no_worse(art, 8)

@@ -221,7 +221,7 @@ fn group_colors(drawing: Drawing, limit: PaletteCount) -> (List<Colors>, List<Mi
 }
 
 // Tiles depend on palettes, so they're only counted once every square has one.
-pub fn pack(drawing: Drawing, limit: PaletteCount, blank_zero: Bool = false) -> Background {
+pub fn pack(drawing: Drawing, limit: PaletteCount, blank_zero: Bool) -> Background {
   claim if succeeds {
     tileset.is_faithful(result, drawing) and result.palettes.size <= limit
   }

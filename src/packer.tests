@@ -14,7 +14,7 @@ test "a packed file keeps the spec's rules" (
 ) {
   art = art_from(sketches, rows)
   drawing = art.drawing()
-  file = pack(drawing, limit).encode() catch DoesNotFit(_) {
+  file = pack(drawing, limit, blank_zero: false).encode() catch DoesNotFit(_) {
     expect legacy.pack(drawing, limit) fails legacy.GaveUp { .. }
     return
   }
@@ -31,13 +31,13 @@ test "it never takes more tiles than the old packer" (
   drawing = art.drawing()
   old_file = legacy.pack(drawing, limit) catch legacy.GaveUp(_) { return }
   expect_rules_kept(old_file, art, limit)
-  expect pack(drawing, limit).tile_count() <= Legacy.unpack(old_file).tile_count
+  expect pack(drawing, limit, blank_zero: false).tile_count() <= Legacy.unpack(old_file).tile_count
 }
 
 // Returns how many tiles and palettes these squares take.
 fn counts(squares: [Pixels], limit: PaletteCount = 8) -> (Int, Int) {
   drawing = drawing_of(squares)
-  background = pack(drawing, limit)
+  background = pack(drawing, limit, blank_zero: false)
   expect Legacy.unpack(background.encode()).matches(drawing)
   (background.tile_count(), background.palettes.size)
 }
@@ -135,18 +135,18 @@ test "a flip that swaps two colors needs no second palette" {
 test "it fits colors that the old packer can't" {
   drawing = drawing_of([marks([1]), marks([2]), marks([1, 3, 4]), marks([2, 5, 6])])
   expect legacy.pack(drawing, 2) fails legacy.GaveUp { square: 3, .. }
-  expect Legacy.unpack(pack(drawing, 2).encode()).pixels == drawing.pixels
+  expect Legacy.unpack(pack(drawing, 2, blank_zero: false).encode()).pixels == drawing.pixels
 }
 
 test "a drawing with no colors has one tile and one palette" {
-  background = pack(drawing_of([blank_square, blank_square]), 8)
+  background = pack(drawing_of([blank_square, blank_square]), 8, blank_zero: false)
   expect background.tile_count() == 1 and background.palettes == [[0, 0, 0, 0]]
 }
 
 test "every misfit is reported, and the rarer colors are the ones to lose" {
   common = marks([5, 6, 7])
   squares = [marks([9, 8]), common, marks([4, 3, 2, 1]), common, marks([5]), marks([8, 9]), common]
-  expect pack(drawing_of(squares, [(4, 2), (1, 2)]), 1) fails DoesNotFit {
+  expect pack(drawing_of(squares, [(4, 2), (1, 2)]), 1, blank_zero: false) fails DoesNotFit {
     misfits: [
       Misfit { square: 0, reason: :no_palette([8, 9]) },
       Misfit { square: 2, reason: :too_many_colors([1, 2, 3, 4]) },
@@ -161,6 +161,7 @@ test "each square that's unlike the first with its pin is reported" {
   expect pack(
     drawing_of(squares, [(0, 5), (1, 5), (2, 5), (3, 9), (4, 5), (5, 9)]),
     8,
+    blank_zero: false,
   ) fails DoesNotFit {
     misfits: [
       Misfit { square: 1, reason: :unlike_pinned(0, 5) },
@@ -171,9 +172,11 @@ test "each square that's unlike the first with its pin is reported" {
 }
 
 test "a square is reported if there's no tile left for it" {
-  expect pack(drawing_of(List.filled_by(1025, numbered_shape)), 8) fails DoesNotFit {
-    misfits: [Misfit { square: 1024, reason: :no_tile }],
-  }
+  expect pack(
+    drawing_of(List.filled_by(1025, numbered_shape)),
+    8,
+    blank_zero: false,
+  ) fails DoesNotFit { misfits: [Misfit { square: 1024, reason: :no_tile }] }
 }
 
 // With colors 2 and 4 first, three palettes give these squares the five tiles that the search needs
@@ -196,7 +199,7 @@ test "saving a palette doesn't change which squares are named, when tiles run ou
 
   common = List.filled_by(3 * 1023, at => painted_shape(100 + at % 1023, [2]))
   misfits = List.filled_by(6, at => Misfit { square: 3 + at, reason: :no_tile })
-  expect pack(drawing_of(squares + common), 5) fails DoesNotFit { misfits }
+  expect pack(drawing_of(squares + common), 5, blank_zero: false) fails DoesNotFit { misfits }
 }
 
 test "a pinned square passes over a palette that lacks its frames' colors" {
@@ -207,7 +210,7 @@ test "a pinned square passes over a palette that lacks its frames' colors" {
     frames: [(0, marks([4])), (0, marks([5, 1]))],
   }
 
-  background = pack(art.drawing(), 8)
+  background = pack(art.drawing(), 8, blank_zero: false)
   expect background.palettes == [[0, 1, 2, 3], [0, 1, 4, 5]] and background.tile_count() == 3
   expect background.map.map(placement => placement.palette) == [0, 1, 0]
 }
@@ -228,7 +231,7 @@ test "frames' colors count for each square with their pin, in naming misfits" {
     frames: [(0, marks([3, 2])), (1, marks([4, 6])), (0, marks([1])), (1, marks([2]))],
   }
 
-  expect pack(art.drawing(), 1) fails DoesNotFit {
+  expect pack(art.drawing(), 1, blank_zero: false) fails DoesNotFit {
     misfits: [
       Misfit { square: 0, reason: :no_palette([7]) },
       Misfit { square: 1, reason: :no_palette([7]) },
@@ -249,7 +252,7 @@ test "a drawing is refused just when no palettes hold its colors along with its 
   })
 
   fits = can_fit(needs.map(need => need.keys()), limit)
-  background = pack(art.drawing(), limit) catch DoesNotFit(_) {
+  background = pack(art.drawing(), limit, blank_zero: false) catch DoesNotFit(_) {
     expect not fits
     return
   }
@@ -292,7 +295,7 @@ test "with blank_zero, tile 0 can only have frames that are transparent too" {
 
 test "with blank_zero, a palette is spent if the blank tile leaves too few numbers below a pin" {
   drawing = drawing_of([[2; 64], [3; 64], blank_square], [(2, 2)])
-  (plain, zeroed) = (pack(drawing, 2), pack(drawing, 2, blank_zero: true))
+  (plain, zeroed) = (pack(drawing, 2, blank_zero: false), pack(drawing, 2, blank_zero: true))
   expect (plain.tile_count(), plain.palettes.size) == (3, 1)
   expect (zeroed.tile_count(), zeroed.palettes.size) == (3, 2)
 }
@@ -329,7 +332,7 @@ test "blank_zero renumbers the tiles, and zeros then show nothing at any step" (
 
   art = art_from(rubbed, rows).with_frames(frames).within_three_colors()
   drawing = art.drawing()
-  plain = pack(drawing, limit) catch DoesNotFit(_) {
+  plain = pack(drawing, limit, blank_zero: false) catch DoesNotFit(_) {
     expect pack(drawing, limit, blank_zero: true) fails DoesNotFit { .. }
     return
   }

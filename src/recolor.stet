@@ -293,12 +293,7 @@ pub spec fn pins_are_alike(drawing: Drawing) -> Bool {
   }
 }
 
-pub fn plan(
-  drawing: Drawing,
-  groups: [Colors],
-  limit: PaletteCount,
-  blank_zero: Bool = false,
-) -> Plan {
+pub fn plan(drawing: Drawing, groups: [Colors], limit: PaletteCount, blank_zero: Bool) -> Plan {
   proved require every square in 0..drawing.square_count() {
     has_group(drawing.colors_of(square), groups)
   }

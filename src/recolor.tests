@@ -20,8 +20,10 @@ type FewSketches = List<Sketch> where 1 <= it.size <= 6
 test "with the palettes that it has, no choices take fewer tiles" (sketches: FewSketches) {
   squares = sketches.map(sketch => sketch.pixels())
   drawing = drawing_of(squares)
-  chosen = plan(drawing, color_groups.choose(squares.map(square => colors_in(square)), 8), 8)
-  expect tileset.assemble(drawing, chosen).tile_count() == fewest_tiles(squares, chosen.palettes)
+  groups = color_groups.choose(squares.map(square => colors_in(square)), 8)
+  chosen = plan(drawing, groups, 8, blank_zero: false)
+  expect tileset.assemble(drawing, chosen, blank_zero: false).tile_count()
+    == fewest_tiles(squares, chosen.palettes)
 }
 
 test "a square passes over its first palette to share a tile" {

@@ -59,7 +59,8 @@ test "drawings pack to the bytes that were recorded" {
   var rng = random.new(0)
   for round, recorded in recorded_files {
     limit = PaletteCount(round % 8 + 1)
-    background = packer.pack(as_far_as_it_fits(any_art(edit rng, limit), limit).drawing(), limit)
+    art = as_far_as_it_fits(any_art(edit rng, limit), limit)
+    background = packer.pack(art.drawing(), limit, blank_zero: false)
     checksum = crc.crc32(0, background.encode())
     expect (background.tile_count(), background.palettes.size, checksum) == recorded
   }
@@ -132,7 +133,7 @@ test "of the search's answers that tie in tiles, the one with fewest palettes na
 
   squares = painted.map(((shape, colors)) => painted_shape(shape, colors))
     + List.filled_by(3 * 1015, at => painted_shape(100 + at % 1015, [1]))
-  expect packer.pack(drawing_of(squares), 8) fails packer.DoesNotFit {
+  expect packer.pack(drawing_of(squares), 8, blank_zero: false) fails packer.DoesNotFit {
     misfits: [packer.Misfit { square: 16, reason: :no_tile }],
   }
 }

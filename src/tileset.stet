@@ -304,7 +304,7 @@ pub spec fn keeps_zero_blank(background: Background, drawing: Drawing) -> Bool {
     }
 }
 
-pub fn assemble(drawing: Drawing, plan: Plan, blank_zero: Bool = false) -> Background {
+pub fn assemble(drawing: Drawing, plan: Plan, blank_zero: Bool) -> Background {
   proved require pins_agree(drawing, plan) and are_suited(drawing, plan.palettes, plan.choices)
   proved require treats_alike(drawing, plan.choices) and gives_colorless_zero(drawing, plan.choices)
   proved require if blank_zero { refusals.pins_no_color_to_zero(drawing, []) }
