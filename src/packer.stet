@@ -21,6 +21,21 @@ pub data Misfit { square: Size, reason: Reason }
 // The misfits are in reading order.
 pub data DoesNotFit { misfits: List<Misfit> }
 
+// The square differs from the one that's named, and both have the pin that's named.
+spec fn Misfit.is_unlike_its_pin(self, drawing: Drawing) -> Bool {
+  @reason is :unlike_pinned(first, tile)
+    and drawing.pins.get(@square) == tile
+    and drawing.pins.get(first) == tile
+    and not refusals.are_alike(drawing, @square, first)
+}
+
+// The square is blamed for pinning a color to tile 0, and it does.
+spec fn Misfit.colors_tile_zero(self, drawing: Drawing) -> Bool {
+  @reason is :colors_in_tile_zero(_)
+    and drawing.pins.get(@square) == 0
+    and not refusals.is_colorless(drawing, @square)
+}
+
 // The square is in the drawing, and there's ground for the reason that's given.
 pub spec fn Misfit.is_fair(self, drawing: Drawing, limit: Int, blank_zero: Bool) -> Bool {
   @square < drawing.columns * drawing.rows and match @reason {
@@ -28,11 +43,8 @@ pub spec fn Misfit.is_fair(self, drawing: Drawing, limit: Int, blank_zero: Bool)
       not refusals.can_show(palette, drawing, @square)
     }
     :no_palette(_) => not refusals.colors_fit(drawing, limit, [])
-    :unlike_pinned(first, tile) => drawing.pins.get(@square) == tile
-      and drawing.pins.get(first) == tile
-      and not refusals.are_alike(drawing, @square, first)
-    :colors_in_tile_zero(_) =>
-      blank_zero and drawing.pins.get(@square) == 0 and not refusals.is_colorless(drawing, @square)
+    :unlike_pinned(_, _) => @is_unlike_its_pin(drawing)
+    :colors_in_tile_zero(_) => blank_zero and @colors_tile_zero(drawing)
     :no_tile => refusals.may_lack_a_tile(drawing, @square, blank_zero)
       and refusals.has_too_many_squares(drawing, blank_zero)
   }
@@ -53,10 +65,7 @@ spec fn squares_of(misfits: [Misfit]) -> List<Size> {
 
 fn pin_misfits(drawing: Drawing) -> List<Misfit> {
   claim refusals.pins_are_alike(drawing, squares_of(result))
-  claim every misfit in result {
-    misfit.reason is :unlike_pinned(_, _) and misfit.is_fair(drawing, 0, false)
-  }
-
+  claim every misfit in result { misfit.is_unlike_its_pin(drawing) }
   claim never panics
 
   var firsts = Map<TileNumber, Size>(), misfits = List<Misfit>()
@@ -68,9 +77,7 @@ fn pin_misfits(drawing: Drawing) -> List<Misfit> {
     }
 
     invariant every pin, first in firsts { first < square and drawing.pins.get(first) == pin }
-    invariant every misfit in misfits {
-      misfit.reason is :unlike_pinned(_, _) and misfit.is_fair(drawing, 0, false)
-    }
+    invariant every misfit in misfits { misfit.is_unlike_its_pin(drawing) }
 
     tile = drawing.pins.get(square) else continue
     first = firsts.get_or_insert(tile, square)
@@ -85,10 +92,7 @@ fn pin_misfits(drawing: Drawing) -> List<Misfit> {
 // Tile 0 can't stay blank if a square that's pinned to it has a color, in any frame.
 fn zero_misfits(drawing: Drawing) -> List<Misfit> {
   claim refusals.pins_no_color_to_zero(drawing, squares_of(result))
-  claim every misfit in result {
-    misfit.reason is :colors_in_tile_zero(_) and misfit.is_fair(drawing, 0, true)
-  }
-
+  claim every misfit in result { misfit.colors_tile_zero(drawing) }
   claim never panics
 
   var misfits = List<Misfit>()
@@ -194,7 +198,7 @@ fn group_colors(drawing: Drawing, limit: PaletteCount) -> (List<Colors>, List<Mi
   claim result.0.size <= limit
   claim refusals.colors_fit(drawing, limit, squares_of(result.1))
   claim every misfit in result.1 {
-    misfit.reason is not :no_tile and misfit.is_fair(drawing, limit, false)
+    misfit.reason is not :no_tile and misfit.is_fair(drawing, limit, blank_zero: false)
   }
 
   claim every square in 0..drawing.square_count() {
