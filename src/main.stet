@@ -3,6 +3,8 @@
 // tilepack show BACKGROUND [--frames FILE [--step N]]
 //
 // This module reads and writes the files. README.md describes the commands.
+part proofs/main
+
 import cli
 import file_details
 import io
@@ -153,33 +155,12 @@ fn save(path: Path, contents: [u8], role: Str, edit replaced: List<Text>) {
   replaced.push("{path}: the {role} file was replaced")
 }
 
-spec fn was_found_apart(path: Path, stream: Path) -> Bool {
-  any io.is_same_file(first, second) returned false { first == path and second == stream }
-}
-
-spec fn leads_to_neither_file(stream: Path, options: Pack) -> Bool {
-  was_found_apart(options.out.path(), stream)
-    and if options.frames is some(frames) { was_found_apart(frames.path(), stream) }
-}
-
 fn is_free(stream: Path, options: Pack) -> Bool {
   claim if succeeds and result { leads_to_neither_file(stream, options) }
 
   if io.is_same_file(options.out.path(), stream) { return false }
   frames = options.frames else return true
   not io.is_same_file(frames.path(), stream)
-}
-
-spec fn are_frames_for(file: [u8], art: Drawing, options: Pack, path: Path, saved: [u8]) -> Bool {
-  options.frames is some(frames)
-    and path == frames.path()
-    and rules.plays_every_step(saved, file, art)
-    and if options.blank_zero { rules.zeros_show_nothing_at_any_step(saved, file) }
-}
-
-spec fn is_background_for(file: [u8], art: Drawing, options: Pack) -> Bool {
-  rules.all_hold(file, art, options.palettes)
-    and if options.blank_zero { rules.keeps_zero_blank(file, art) }
 }
 
 fn pack(source: cli.File, options: Pack) {
@@ -261,14 +242,6 @@ fn pack(source: cli.File, options: Pack) {
   }
 }
 
-spec fn old_file_was_shown(drawing: Drawing) -> Bool {
-  any Legacy.pack returned file { was_shown(file, drawing) }
-}
-
-spec fn new_file_was_shown(drawing: Drawing) -> Bool {
-  any packer.file_for returned file { was_shown(file, drawing) }
-}
-
 // It's no failure if the old packer gives up, since the new one is meant to fit more.
 fn compare(source: cli.File, options: Compare) {
   // A packer's row only says "matches the drawing" if the old unpacker showed that from its file.
@@ -316,22 +289,6 @@ fn compare(source: cli.File, options: Compare) {
 
 fn unpack(source: cli.File, file: [u8]) -> legacy.Unpacked {
   Legacy.unpack(file) catch e { fail bad_input(source, e.reason) }
-}
-
-// These are the background's bytes, with the frames for the step in place if there's a frames file.
-spec fn is_asked_for(played: [u8], source: cli.File, options: Show) -> Bool {
-  any io.read(path, _) returned file {
-    path == source.path()
-      and if options.frames is some(named) {
-        any io.read(other_path, _) returned frames {
-          other_path == named.path()
-            and frames_spec.belong_to(frames, file)
-            and frames_spec.is_at_step(played, file, frames, options.step else 0)
-        }
-      } else {
-        played == file
-      }
-  }
 }
 
 fn show(source: cli.File, options: Show) {
