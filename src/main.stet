@@ -1,5 +1,5 @@
-// tilepack pack DRAWING --out FILE [--frames FILE] [--blank-zero]
-// tilepack compare DRAWING [--blank-zero]
+// tilepack pack DRAWING --out FILE [--frames FILE] [--palettes N] [--blank-zero]
+// tilepack compare DRAWING [--palettes N] [--blank-zero]
 // tilepack show BACKGROUND [--frames FILE [--step N]]
 //
 // This module reads and writes the files. README.md describes the commands.
@@ -71,8 +71,11 @@ table Trouble  | exit_code: u8 {
 
 type Failure { trouble: Trouble, message: Text }
 
-fn bad_input(file: cli.File, problem: Str) -> Failure {
-  Failure { trouble: :bad_input, message: "{file}: {problem}" }
+fn bad_input(message: Str) -> Failure { Failure { trouble: :bad_input, message } }
+
+// `replaced` has a line for each file that was replaced before the error.
+fn io_failure(error: io.Error, replaced: [Text]) -> Failure {
+  bad_input((["{error.unquoted()}"] + replaced).join("\n"))
 }
 
 fn read_drawing(source: cli.File) -> Drawing {
@@ -83,7 +86,7 @@ fn read_drawing(source: cli.File) -> Drawing {
   }
 
   drawing.parse(io.read(source.path())) catch drawing.BadDrawing(bad) {
-    fail Failure { trouble: :bad_input, message: report.mistake("{source}", bad) }
+    fail bad_input(report.mistake("{source}", bad))
   }
 }
 
@@ -120,19 +123,19 @@ fn check_outputs(source: cli.File, drawing: Drawing, options: Pack) {
   claim if succeeds { options.frames is not none or drawing.frames.is_empty() }
 
   if io.is_same_file(source.path(), options.out.path()) {
-    fail bad_input(source, "--out would overwrite the drawing")
+    fail bad_input("{source}: --out would overwrite the drawing")
   }
 
   if options.frames is some(frames) {
     if io.is_same_file(source.path(), frames.path()) {
-      fail bad_input(source, "--frames would overwrite the drawing")
+      fail bad_input("{source}: --frames would overwrite the drawing")
     }
 
     if name_one_file(options.out.path(), frames.path()) {
-      fail bad_input(source, "--frames and --out name the same file")
+      fail bad_input("{source}: --frames and --out name the same file")
     }
   } else if not drawing.frames.is_empty() {
-    fail bad_input(source, "it has frames, so --frames has to name a file for them")
+    fail bad_input("{source}: it has frames, so --frames has to name a file for them")
   }
 
   // The background is saved last, so its own save would find this out too late.
@@ -238,7 +241,7 @@ fn pack(source: cli.File, options: Pack) {
       io.print_error(summary.trim_end())
     }
   } catch e {
-    fail Failure { trouble: :bad_input, message: (["{e.unquoted()}"] + replaced).join("\n") }
+    fail io_failure(e, replaced)
   }
 }
 
@@ -288,7 +291,7 @@ fn compare(source: cli.File, options: Compare) {
 }
 
 fn unpack(source: cli.File, file: [u8]) -> legacy.Unpacked {
-  Legacy.unpack(file) catch e { fail bad_input(source, e.reason) }
+  Legacy.unpack(file) catch e { fail bad_input("{source}: {e.reason}") }
 }
 
 fn show(source: cli.File, options: Show) {
@@ -306,7 +309,7 @@ fn show(source: cli.File, options: Show) {
   if options.frames is some(named) {
     frames = io.read(named.path())
     played = animation.play(file, frames, options.step else 0) catch e {
-      fail bad_input(named, e.message())
+      fail bad_input("{named}: {e.message()}")
     }
 
     shown = unpack(source, played)
@@ -328,7 +331,7 @@ fn main() -> u8 {
   run(options.command) catch e {
     failure = match e {
       Failure(own) => own
-      io.Error(error) => Failure { trouble: :bad_input, message: "{error.unquoted()}" }
+      io.Error(error) => io_failure(error, replaced: [])
     }
 
     io.print_error(failure.message)
