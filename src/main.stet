@@ -11,6 +11,7 @@ import io
 import unicode
 import unix { FileInfo }
 import ./animation
+import ./background { Background }
 import ./comparison { Outcome, says_it_matches, was_shown }
 import ./drawing { Drawing }
 import ./frames_spec
@@ -21,6 +22,7 @@ import ./refusals
 import ./report
 import ./rules
 import ./text_spec
+import ./tileset
 
 // Nothing is written but by `pack`, whose claims say what it saves.
 claim never uses files except [files.read, io.save]
@@ -96,10 +98,6 @@ fn does_not_fit(source: cli.File, drawing: Drawing, why: packer.DoesNotFit) -> F
   Failure { trouble: :does_not_fit, message: report.misfits("{source}", drawing, why.misfits) }
 }
 
-fn standard_output() -> Path { "/dev/stdout" }
-
-fn standard_error() -> Path { "/dev/stderr" }
-
 // The file needn't exist yet, and a link may lead to where it will be.
 fn name_one_file(first: Path, second: Path) -> Bool {
   if io.is_same_file(first, second) { return true }
@@ -142,28 +140,74 @@ fn check_outputs(source: cli.File, drawing: Drawing, options: Pack) {
   check_place(options.out.path())
 }
 
+// Refuses a file in which the old unpacker doesn't see the drawing.
+fn check_file(source: cli.File, drawing: Drawing, file: [u8]) {
+  outcome = comparison.inspect(drawing, file)
+  if outcome.is_wrong() {
+    message =
+      "{source}: nothing was written, since the packed file {outcome.verdict()}. This is a bug"
+    fail Failure { trouble: :wrong_file, message }
+  }
+}
+
 // Adds a line to `replaced` unless the file was left alone. A save can fail once the new file is in
 // place, as when its folder can't be synced.
 fn save(path: Path, contents: [u8], role: Str, edit replaced: List<Text>) {
-  earlier = io.stat(path)
+  earlier = io.stat(path) catch e { fail io_failure(e, replaced) }
   io.save(path, contents) catch e {
     is_as_it_was = (io.stat(path) == earlier) catch _ { false }
     if not is_as_it_was {
       replaced.push("{path}: the {role} file may have been replaced")
     }
 
-    fail e
+    fail io_failure(e, replaced)
   }
 
   replaced.push("{path}: the {role} file was replaced")
 }
 
-fn is_free(stream: Path, options: Pack) -> Bool {
-  claim if succeeds and result { leads_to_neither_file(stream, options) }
+// Returns a line for each file that it replaced, which any later failure has to report.
+fn save_files(options: Pack, drawing: Drawing, background: Background, file: [u8]) -> List<Text> {
+  proved require tileset.is_faithful(background, drawing) and file == background.encode()
 
-  if io.is_same_file(options.out.path(), stream) { return false }
-  frames = options.frames else return true
-  not io.is_same_file(frames.path(), stream)
+  var replaced = List<Text>()
+
+  // The frames are saved first, since only they have a checksum to show if the other save failed.
+  if options.frames is some(frames) {
+    save(frames.path(), animation.file_for(background, drawing, file), "frames", edit replaced)
+  }
+
+  save(options.out.path(), file, "background", edit replaced)
+  replaced
+}
+
+type SummaryPlace = stdout | stderr | nowhere
+
+fn standard_output() -> Path { "/dev/stdout" }
+
+fn standard_error() -> Path { "/dev/stderr" }
+
+fn leads_to_a_file(stream: Path, options: Pack) -> Bool {
+  claim if succeeds and not result { leads_to_neither_file(stream, options) }
+
+  if io.is_same_file(options.out.path(), stream) { return true }
+  frames = options.frames else return false
+  io.is_same_file(frames.path(), stream)
+}
+
+// The summary goes to the first stream that can't put it in the background or the frames.
+fn place_for_summary(options: Pack) -> SummaryPlace {
+  if not leads_to_a_file(standard_output(), options) { return :stdout }
+  if not leads_to_a_file(standard_error(), options) { return :stderr }
+  :nowhere
+}
+
+fn print_summary(summary: Str, place: SummaryPlace) {
+  match place {
+    :stdout => io.write_stdout(summary)
+    :stderr => io.print_error(summary.trim_end())
+    :nowhere => {}
+  }
 }
 
 fn pack(source: cli.File, options: Pack) {
@@ -216,31 +260,12 @@ fn pack(source: cli.File, options: Pack) {
   }
 
   file = packer.file_for(background, drawing)
-  outcome = comparison.inspect(drawing, file)
-  if outcome.is_wrong() {
-    message =
-      "{source}: nothing was written, since the packed file {outcome.verdict()}. This is a bug"
-    fail Failure { trouble: :wrong_file, message }
-  }
+  check_file(source, drawing, file)
 
   // This is asked before the saves, which put other files under those names.
-  is_output_free = is_free(standard_output(), options)
-  is_error_free = not is_output_free and is_free(standard_error(), options)
-  var replaced = List<Text>()
-  {
-    // The frames are saved first, since only they have a checksum to show if the other save failed.
-    if options.frames is some(frames) {
-      save(frames.path(), animation.file_for(background, drawing, file), "frames", edit replaced)
-    }
-
-    save(options.out.path(), file, "background", edit replaced)
-    summary = report.summary(drawing, background, file.size)
-    if is_output_free {
-      io.write_stdout(summary)
-    } else if is_error_free {
-      io.print_error(summary.trim_end())
-    }
-  } catch e {
+  place = place_for_summary(options)
+  replaced = save_files(options, drawing, background, file)
+  print_summary(report.summary(drawing, background, file.size), place) catch e {
     fail io_failure(e, replaced)
   }
 }
