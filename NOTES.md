@@ -39,7 +39,6 @@ None.
 - Tiles that aren't pinned take the lowest numbers that are left, in the order that they first appear.
 
 ### Naming the squares that don't fit
-- A frame's colors count as colors of each square with its pin.
 - If a pin's squares differ, those that aren't like the first in reading order are named.
 - When palettes run out, the sets of colors that most squares use are kept, and the earlier one wins
   a tie. A square is only named if its colors can't fit along with those that were kept.
@@ -47,9 +46,9 @@ None.
   there's no trouble with colors or pins.
 
 ### Saving
-- `pack` replaces existing files, but refuses to write over the drawing, or to write both files to one
-  place, even by another name. That, a missing `--frames`, and an `--out` that's a folder or is in a
-  missing one are reported before any misfit.
+- `pack` replaces existing files. It knows the drawing, or the other file, by any name, even a link.
+- A missing `--frames`, two names for one file, and an `--out` that's a folder or is in a missing one
+  are reported before any misfit.
 - A failed `pack` says "was replaced" of each file that it had saved, even one that's new or a stream.
   If a file's own save fails, and it can't be seen to be as it was, it "may have been replaced".
 
