@@ -22,7 +22,6 @@ None.
 
 ## Other rules
 ### Reading a drawing
-- A drawing is at most 65,535 squares wide and high, as the file's header is.
 - Any line that begins with `pin` is read as pins, and any that begins with `frame` as the start of
   a strip, even with no space after that word.
 - Pins, comments and blank lines may stand among a strip's rows, and a strip among a square's.
@@ -39,11 +38,9 @@ None.
 - Tiles that aren't pinned take the lowest numbers that are left, in the order that they first appear.
 
 ### Naming the squares that don't fit
-- If a pin's squares differ, those that aren't like the first in reading order are named.
-- When palettes run out, the sets of colors that most squares use are kept, and the earlier one wins
-  a tie. A square is only named if its colors can't fit along with those that were kept.
-- When tiles run out, the squares of the least used tiles are named. Tiles are only counted once
-  there's no trouble with colors or pins.
+- When palettes run out, a tie between sets of colors goes to the earlier one. A square is only named
+  if its colors can't fit along with those that were kept.
+- Tiles are only counted once there's no trouble with colors or pins.
 
 ### Saving
 - `pack` replaces existing files. It knows the drawing, or the other file, by any name, even a link.

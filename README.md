@@ -160,6 +160,23 @@ holds whatever the colors' numbers or the squares' order, and if only one color 
 Beyond that, `pack` improves its palettes by small changes until none helps. So for other drawings,
 different palettes may take far fewer tiles, even half, and fit one that it refuses for want of tiles.
 
+## Limits
+- A drawing can be at most 65,535 squares wide and high.
+- A large drawing with many recolorings is slow to be refused. One of 65,536 squares, with thousands of
+  shapes in four colors, can take from 15 to 45 seconds, where one that fits takes a second or two.
+- If a pin's squares differ, those that aren't like the first in reading order are named. So if the
+  first is the odd one out, all of the others are.
+- When palettes run out, the sets of colors that most squares use are kept, and each set is counted
+  apart from its subsets. So more squares may be named than you need to change.
+- When tiles run out, the squares of the least used tiles are named. The real cause may be one stray
+  square that isn't named, whose colors took a palette that would have saved many tiles.
+- `show` doesn't notice damage to the pixels in a frames file, whose checksum only covers the background.
+- `show` holds the whole picture in memory. For 2,048 by 2,048 squares, that's about 800 MB.
+- Two runs at once with the same `--out` and `--frames` can both succeed, and leave one's background
+  with the other's frames. `show` refuses such a pair, but a game that skips the checksum won't.
+- A named pipe or `>(…)` can't be `--out`, and a socket can't be the drawing. To pipe a background to
+  another program, use `-o /dev/stdout`.
+
 ## What's proved
 Stet, the language that tilepack is written in, proves these statements for every input before it
 builds a release. The files in brackets state them exactly.
